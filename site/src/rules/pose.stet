@@ -1,0 +1,47 @@
+// Where a part sits, which way it faces, and which side of the board it's on.
+import ./geometry { Length, Point }
+
+// Counterclockwise, as seen from above the board.
+pub table Turn   | degrees: Int {
+  upright        | 0
+  quarter        | 90
+  half           | 180
+  three_quarters | 270
+}
+
+pub type Side = top | bottom
+
+// `x` and `y` are the part's center, from the board's bottom left corner.
+pub data Pose { x: Length, y: Length, turn: Turn = :upright, side: Side = :top }
+
+pub fn Pose.center(self) -> Point { Point { x: @x, y: @y } }
+
+pub fn Pose.turned(self, quarters: Int) -> Pose {
+  Pose { ..self, turn: Turn.all[(Int(@turn) + quarters).floor_mod(4)] }
+}
+
+pub fn Pose.flipped(self) -> Pose {
+  Pose { ..self, side: if @side == :top { :bottom } else { :top } }
+}
+
+// Where a point that's `offset` from the part's center lands on the board. A part on the bottom is
+// seen through the board, so its left and right change places before it's turned.
+pub fn Pose.place(self, offset: Point) -> Point {
+  (x, y) = (if @side == :top { offset.x } else { -offset.x }, offset.y)
+  match @turn {
+    :upright => Point { x: @x + x, y: @y + y }
+    :quarter => Point { x: @x - y, y: @y + x }
+    :half => Point { x: @x - x, y: @y - y }
+    :three_quarters => Point { x: @x + y, y: @y - x }
+  }
+}
+
+test "a pin goes round counterclockwise, and is mirrored on the bottom" {
+  (pose, pin) = (Pose { x: 100, y: 200 }, Point { x: 30, y: 10 })
+  expect pose.place(pin) == Point { x: 130, y: 210 }
+  expect pose.turned(1).place(pin) == Point { x: 90, y: 230 }
+  expect pose.turned(2).place(pin) == Point { x: 70, y: 190 }
+  expect pose.turned(-1).place(pin) == Point { x: 110, y: 170 }
+  expect pose.flipped().place(pin) == Point { x: 70, y: 210 }
+  expect pose.flipped().turned(1).place(pin) == Point { x: 90, y: 170 }
+}
