@@ -1,0 +1,85 @@
+// Everything that the engineer has said about her board.
+//
+// What connects is kept in `parts`, and where things are is kept apart from it in `poses`. That's
+// why no move can change a connection.
+import json { Json }
+import ./board { Board }
+import ./geometry { Length }
+import ./part { Part }
+import ./pose { Pose }
+
+// Two parts, by their places in the list, whose edges should be at most `max_gap` apart.
+pub data ClosePair { first: Size, second: Size, max_gap: Length }
+
+// Poses that were set aside, to compare with others.
+pub data Arrangement { name: Text, poses: List<Pose> }
+
+pub data Design {
+  board: Board,
+  parts: List<Part> = [],
+  poses: List<Pose> = [],
+  close_pairs: List<ClosePair> = [],
+  kept: List<Arrangement> = [],
+}
+  where poses.size == parts.size
+    and kept.all(arrangement => arrangement.poses.size == parts.size)
+    and close_pairs.all(pair => pair.first < pair.second < parts.size)
+    and Set.of(parts.map(part => part.name)).size == parts.size
+
+pub Design is Json
+
+pub fn Design.find(self, name: Str) -> Size? { @parts.find_where(part => part.name == name) }
+
+// Moves, turns or flips a part, unless it's pinned.
+pub fn Design.place(edit self, part: Size, pose: Pose) {
+  require part < @parts.size
+  claim identical(self, Design { ..old self, poses: @poses })
+  claim every i in 0..@poses.size {
+    @poses[i] == if i == part and not @parts[i].is_pinned { pose } else { (old @poses)[i] }
+  }
+
+  if not @parts[part].is_pinned { @poses[part] = pose }
+}
+
+// The name has to be new. Arrangements that were kept earlier get the part at the same pose.
+pub fn Design.add_part(edit self, part: Part, pose: Pose) {
+  kept = @kept.map(it => Arrangement { name: it.name, poses: it.poses + [pose] })
+
+  // allow(slow-guard): This runs once for each edit.
+  self = Design { ..self, parts: @parts + [part], poses: @poses + [pose], kept }
+}
+
+pub fn Design.remove_part(edit self, part: Size) {
+  close_pairs = @close_pairs.filter(pair => pair.first != part and pair.second != part)
+
+  // allow(slow-guard): This runs once for each edit.
+  self = Design {
+    board: @board,
+    parts: without(@parts, part),
+    poses: without(@poses, part),
+    close_pairs: close_pairs.map(pair => pair.renumbered_without(part)),
+    kept: @kept.map(it => Arrangement { name: it.name, poses: without(it.poses, part) }),
+  }
+}
+
+fn without<T: Copy + Owned>(items: [T], index: Size) -> List<T> {
+  items[..index] + items[index + 1..]
+}
+
+fn ClosePair.renumbered_without(self, removed: Size) -> ClosePair {
+  first = if @first > removed { @first - 1 } else { @first }
+  second = if @second > removed { @second - 1 } else { @second }
+  ClosePair { first, second, max_gap: @max_gap }
+}
+
+// If the two parts are a pair already, this replaces their limit.
+pub fn Design.keep_close(edit self, one: Size, other: Size, max_gap: Length) {
+  require one != other
+
+  pair = ClosePair { first: min(one, other), second: max(one, other), max_gap }
+  match @close_pairs.find_where(it => it.first == pair.first and it.second == pair.second) {
+    // allow(slow-guard): This runs once for each edit.
+    some(index) => @close_pairs[index] = pair
+    none => @close_pairs.push(pair)
+  }
+}

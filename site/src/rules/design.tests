@@ -1,0 +1,18 @@
+import ./fixtures { crossed_design }
+
+test "removing a part drops its pairs, and keeps the others' pairs and poses" {
+  var design = crossed_design()
+  design.keep_close(0, 1, 100)
+  design.keep_close(2, 1, 200)
+  design.keep_close(1, 2, 300)
+  design.remove_part(0)
+  expect design.close_pairs == [ClosePair { first: 0, second: 1, max_gap: 300 }]
+  expect design.poses == crossed_design().poses[1..]
+}
+
+test "a saved design is read back, unless its lists disagree" {
+  saved = json.encode(crossed_design())
+  expect json.try_decode<Design>(saved) == crossed_design()
+  expect json.try_decode<Design>(saved.replace(`"R2"`, `"R1"`)) is none
+  expect json.try_decode<Design>(saved.replace(`"poses":[`, `"poses":[{"x":1,"y":1},`)) is none
+}

@@ -1,0 +1,26 @@
+import ./board { Board, Screw }
+import ./design { Design }
+import ./part { Part, Pin }
+import ./pose { Pose }
+
+// It's 4 by 2 mm, and its pins are 1.5 mm to the left and the right of its center.
+pub fn two_pin_part(name: Str, left: Text?, right: Text?) -> Part {
+  pins: List<Pin> = [Pin { name: "1", group: left }, Pin { name: "2", group: right }]
+  Part { name, kind: :resistor, width: 400, height: 200, layout: :two_edges, pins }
+}
+
+// R1 is 4 mm above the pinned J1 and faces the wrong way, so A and B cross, and are 5 mm each.
+// B goes on for 20 mm from J1 to R2.
+pub fn crossed_design() -> Design {
+  connector = Part { ..two_pin_part("J1", "A", "B"), kind: :connector, is_pinned: true }
+  Design {
+    board: Board {
+      name: "Test board",
+      width: 4000,
+      height: 3000,
+      screws: [Screw { x: 3500, y: 2500 }],
+    },
+    parts: [connector, two_pin_part("R1", "B", "A"), two_pin_part("R2", "B", none)],
+    poses: [Pose { x: 500, y: 500 }, Pose { x: 500, y: 900 }, Pose { x: 2800, y: 500 }],
+  }
+}
