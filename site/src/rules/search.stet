@@ -1,0 +1,154 @@
+// Looks for a better place for one part at a time. Many proposals are ranked by a quick estimate,
+// and only the most promising are threaded and measured in full.
+import ./design { ClosePair, Design }
+import ./geometry { Area, Point, distance, squared_distance }
+import ./pose { Pose, Turn }
+import ./problems { area_of, gap_of, problems_of }
+import ./suggestion { Gain, Proposal, Step, Suggestion, Tactic }
+import ./wiring { Circuit, Effort }
+
+const shortlist_size = 12
+const spots_across = 30
+
+// A suggestion leaves this much space between parts, and has to save this much to be offered.
+const elbow_room = 50
+const least_saving = 100
+
+// What's known about a design before anything is moved.
+pub type Search { design: Design, circuit: Circuit, effort: Int, problem_count: Int }
+
+pub fn Search.new(design: Design) -> Search {
+  circuit = Circuit(design.parts)
+  effort = Effort(circuit.threads(design.poses)).total()
+  Search { design, circuit, effort, problem_count: problems_of(design, design.poses).size }
+}
+
+// The best suggestion of each tactic for this part, for those that have one.
+pub fn Search.suggest(self, part: Size, tactics: [Tactic]) -> List<Suggestion> {
+  if @design.parts[part].is_pinned { return [] }
+  tactics.filter_map(tactic => {
+    judged = @shortlist(@proposals(part, tactic)).filter_map(proposal => @judge(proposal))
+    copy judged.max_by(suggestion => suggestion.gain)
+  })
+}
+
+fn Search.proposals(self, part: Size, tactic: Tactic) -> List<Proposal> {
+  pose = @design.poses[part]
+  places: List<Pose> = match tactic {
+    :swap => return @swaps(part)
+    :turn => [pose]
+    :flip => [pose.flipped()]
+    :move => @spots(pose)
+  }
+
+  places
+    .flat_map(place => each_way_round(part, place))
+    .map(step => Proposal { tactic, steps: [step] })
+}
+
+// The present turn comes first, so that it wins a tie.
+fn each_way_round(part: Size, pose: Pose) -> List<Step> {
+  List.filled_by(Turn.all.size, quarters => Step { part, pose: pose.turned(quarters) })
+}
+
+// A part swaps only with later ones, so that each pair is offered once.
+fn Search.swaps(self, part: Size) -> List<Proposal> {
+  var found = List<Proposal>()
+  for other in part + 1..@design.parts.size {
+    if @design.parts[other].is_pinned { continue }
+    (here, there) = (@design.poses[part], @design.poses[other])
+    for going in each_way_round(part, Pose { ..there, turn: here.turn }) {
+      for coming in each_way_round(other, Pose { ..here, turn: there.turn }) {
+        found.push(Proposal { tactic: :swap, steps: [going, coming] })
+      }
+    }
+  }
+
+  found
+}
+
+fn Search.spots(self, pose: Pose) -> List<Pose> {
+  board = @design.board
+  spacing = (max(board.width, board.height) / spots_across).round_up(50)
+  var found = List<Pose>()
+  for column in 1..=board.width / spacing {
+    for row in 1..=board.height / spacing {
+      spot = Pose { ..pose, x: column * spacing, y: row * spacing }
+      if spot != pose { found.push(spot) }
+    }
+  }
+
+  found
+}
+
+fn Search.shortlist(self, proposals: [Proposal]) -> List<Proposal> {
+  var ranked = List<(Int, Size)>(), poses = copy @design.poses
+  for index, proposal in proposals {
+    for step in proposal.steps { poses[step.part] = step.pose }
+    if proposal.steps.all(step => @has_room(poses, step.part)) {
+      ranked.push((proposal.steps.sum(step => @estimate(poses, step.part)), index))
+    }
+
+    for step in proposal.steps { poses[step.part] = @design.poses[step.part] }
+  }
+
+  ranked.sort_by(entry => entry.0)
+  ranked.truncate(shortlist_size)
+  ranked.map(entry => proposals[entry.1])
+}
+
+fn Search.has_room(self, poses: [Pose], part: Size) -> Bool {
+  area = area_of(@design, poses, part)
+  padded = Area { ..area, width: area.width + 2 * elbow_room, height: area.height + 2 * elbow_room }
+  @design.board.holds(area)
+    and not @design.board.screws.any(screw => screw.is_blocked_by(area))
+    and poses.size.all_below(other => {
+      other == part
+        or poses[other].side != poses[part].side
+        or not padded.overlaps(area_of(@design, poses, other))
+    })
+}
+
+// How far each pin is from the rest of its group, with a heavy charge for straying from a part that
+// should be close. A slight charge for travel settles ties.
+fn Search.estimate(self, poses: [Pose], part: Size) -> Int {
+  var total = distance(poses[part].center(), @design.poses[part].center()) / 100
+  for index, group in @circuit.groups {
+    for ref in group.pins {
+      if ref.part == part {
+        total += @reach(@circuit.locate(ref, poses), index, poses, part)
+      }
+    }
+  }
+
+  for pair in @design.close_pairs {
+    if pair.first == part or pair.second == part { total += 50 * @excess(poses, pair) }
+  }
+
+  total
+}
+
+// The distance to the group's nearest pin on any other part.
+fn Search.reach(self, from: Point, group: Size, poses: [Pose], part: Size) -> Int {
+  others = @circuit.groups[group].pins.filter(ref => ref.part != part)
+  nearest = others.min_by(ref => squared_distance(from, @circuit.locate(ref, poses))) else return 0
+  distance(from, @circuit.locate(nearest, poses))
+}
+
+fn Search.excess(self, poses: [Pose], pair: ClosePair) -> Int {
+  max(0, gap_of(@design, poses, pair) - pair.max_gap)
+}
+
+fn Search.judge(self, proposal: Proposal) -> Suggestion? {
+  poses = proposal.applied_to(@design.poses)
+  approaches = @design.close_pairs.map(pair => @excess(@design.poses, pair) - @excess(poses, pair))
+  if approaches.any(approach => approach < 0) { return none }
+  gain = Gain {
+    problems: @problem_count - problems_of(@design, poses).size,
+    closeness: approaches.sum(),
+    effort: @effort - Effort(@circuit.threads(poses)).total(),
+  }
+
+  if gain < (Gain { effort: least_saving }) { return none }
+  Suggestion.checked(@design, proposal, gain)
+}

@@ -1,0 +1,50 @@
+import random
+import ./examples
+import ./fixtures { crossed_design }
+
+test "a part that faces the wrong way is turned round" {
+  found = Search(crossed_design()).suggest(1, [:turn])
+  expect found.map(it => it.poses[1]) == [Pose { x: 500, y: 900, turn: :half }]
+  expect found[0].gain == Gain { effort: 700 }
+}
+
+test "the check refuses each thing that the brief forbids, and allows the other side" {
+  design = crossed_design()
+  for (part, pose, is_allowed) in [
+    (0, Pose { x: 1500, y: 1500 }, false),
+    (2, Pose { x: 899, y: 900 }, false),
+    (2, Pose { x: 900, y: 900 }, true),
+    (2, Pose { x: 500, y: 900, side: :bottom }, true),
+    (2, Pose { x: 3001, y: 2500, side: :bottom }, false),
+    (2, Pose { x: 3000, y: 2500 }, true),
+    (2, Pose { x: 3900, y: 500 }, false),
+  ] {
+    proposal = Proposal { tactic: :move, steps: [Step { part, pose }] }
+    expect (Suggestion.checked(design, proposal, Gain {}) is not none) == is_allowed
+  }
+}
+
+test "on scrambled boards, suggestions add no problem and save what they say" {
+  set_time_limit(120s)
+  var rng = random.new(each(1, 2, 3)), design = examples.weather_badge(), count = 0
+  for part in 0..design.parts.size {
+    pose = Pose { x: rng.below(6000), y: rng.below(4200) }.turned(rng.below(4))
+    design.place(part, if rng.chance(0.3) { pose.flipped() } else { pose })
+  }
+
+  for part in 0..design.parts.size {
+    search = Search(design)
+    known = problems_of(design, design.poses)
+    found = search.suggest(part, Tactic.all)
+    for suggestion in found {
+      expect problems_of(design, suggestion.poses).all(problem => known.has(problem))
+      effort = Effort(search.circuit.threads(suggestion.poses)).total()
+      expect effort == search.effort - suggestion.gain.effort
+      count += 1
+    }
+
+    if found.first() is some(first) { first.apply(edit design) }
+  }
+
+  expect count > 15
+}

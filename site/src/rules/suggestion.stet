@@ -1,0 +1,106 @@
+// Suggestions, and the check that decides which are allowed. The search may propose anything, but
+// only this file can make a Suggestion or carry one out.
+import ./design { Design }
+import ./pose { Pose }
+import ./problems { area_of }
+
+pub table Tactic | label: Str {
+  turn           | "Turns"
+  swap           | "Swaps"
+  move           | "Moves"
+  flip           | "Flips"
+}
+
+pub data Step { part: Size, pose: Pose }
+
+// A swap has two steps, and the other tactics have one.
+pub data Proposal { tactic: Tactic, steps: List<Step> }
+
+pub fn Proposal.applied_to(self, poses: [Pose]) -> List<Pose> {
+  var after: List<Pose> = poses
+  for step in @steps { after[step.part] = step.pose }
+  after
+}
+
+// How many problems go, how much nearer close pairs come to their limits, and the effort that's
+// saved. They're compared in that order.
+pub data Gain { problems: Int = 0, closeness: Int = 0, effort: Int = 0 }
+pub Gain is Ordered
+
+pub type Suggestion {
+  pub readonly proposal: Proposal,
+  pub readonly poses: List<Pose>,
+  pub readonly gain: Gain,
+}
+
+// What the brief asks of each part that a suggestion moves.
+spec fn is_welcome(design: Design, poses: [Pose], part: Size) -> Bool {
+  area = design.parts[part].area(poses[part])
+  not design.parts[part].is_pinned
+    and area.is_within(design.board.width, design.board.height)
+    and (every screw in design.board.screws { not screw.is_blocked_by(area) })
+    and every other in 0..poses.size {
+      other == part
+        or poses[other].side != poses[part].side
+        or not area.overlaps(design.parts[other].area(poses[other]))
+    }
+}
+
+spec fn is_safe_change(design: Design, poses: [Pose]) -> Bool {
+  poses.size == design.poses.size and every part in 0..poses.size {
+    poses[part] == design.poses[part] or is_welcome(design, poses, part)
+  }
+}
+
+spec fn has_no_overlaps(design: Design) -> Bool {
+  every a in 0..design.poses.size {
+    every b in 0..a {
+      design.poses[a].side != design.poses[b].side
+        or not design.parts[a].area(design.poses[a]).overlaps(design.parts[b].area(design.poses[b]))
+    }
+  }
+}
+
+pub fn Suggestion.checked(design: Design, proposal: Proposal, gain: Gain) -> Suggestion? {
+  claim if result is some(suggestion) { is_safe_change(design, suggestion.poses) }
+
+  poses = proposal.applied_to(design.poses)
+  if allows(design, poses) { Suggestion { proposal, poses, gain } } else { none }
+}
+
+// It's checked again, since the design may have changed since the suggestion was made.
+pub fn Suggestion.apply(self, edit design: Design) {
+  claim identical(design, Design { ..old design, poses: design.poses })
+  claim design.poses == if is_safe_change(old design, @poses) { @poses } else { old design.poses }
+  claim every part in 0..design.parts.size {
+    if design.parts[part].is_pinned { design.poses[part] == (old design).poses[part] }
+  }
+
+  claim if has_no_overlaps(old design) { has_no_overlaps(design) }
+
+  if @poses.size == design.poses.size and allows(design, @poses) { design.poses = @poses }
+}
+
+fn allows(design: Design, poses: [Pose]) -> Bool {
+  claim result == is_safe_change(design, poses)
+
+  poses.size == design.poses.size
+    and poses.size.all_below(
+      part => poses[part] == design.poses[part] or may_go(design, poses, part)
+    )
+}
+
+fn may_go(design: Design, poses: [Pose], part: Size) -> Bool {
+  require part < poses.size and poses.size == design.parts.size
+  claim result == is_welcome(design, poses, part)
+
+  area = area_of(design, poses, part)
+  if design.parts[part].is_pinned or not design.board.holds(area) { return false }
+  if design.board.screws.any(screw => screw.is_blocked_by(area)) { return false }
+  for other in 0..poses.size {
+    if other == part or poses[other].side != poses[part].side { continue }
+    if area.overlaps(area_of(design, poses, other)) { return false }
+  }
+
+  true
+}

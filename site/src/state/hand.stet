@@ -1,0 +1,114 @@
+// What the engineer has selected or is dragging, and the moves that she makes by hand.
+import widgets/toasts
+import ../rules/design { Design }
+import ../rules/geometry { Area, Point }
+import ../rules/pose { Pose }
+import ./project
+
+// Dragged things snap to this grid, and an arrow key moves a part this far.
+pub const grid = 50
+
+pub type Piece = part(Size) | screw(Size)
+
+data Grip { piece: Piece, pointer: Int, pressed_at: Point, center: Point }
+
+// A name still means the same part after an Undo or a removal, where an index might not.
+var selected_name: Text? = none
+var grip: Grip? = none
+
+// The group that the pointer is resting on in a list.
+pub var lit_group: Text? = none
+
+pub live selected = if @selected_name is some(name) { project.design.find(name) } else { none }
+pub live is_dragging = @grip is not none and project.is_in_gesture
+
+pub fn select(name: Text?) { @selected_name = name }
+
+pub fn light_group(name: Text?) { @lit_group = name }
+
+pub fn grab(piece: Piece, pointer: Int, pressed_at: Point) {
+  if @is_dragging { return }
+  project.begin_gesture()
+  center = match piece {
+    :part(part) => project.design.poses[part].center()
+    :screw(screw) => project.design.board.screws[screw].center()
+  }
+
+  if piece is :part(part) { select(project.parts[part].name) }
+  @grip = Grip { piece, pointer, pressed_at, center }
+}
+
+pub fn drag(pointer: Int, to: Point) {
+  held = copy (@grip else return)
+  if held.pointer != pointer { return }
+  center = Point {
+    x: snap(held.center.x, to.x - held.pressed_at.x),
+    y: snap(held.center.y, to.y - held.pressed_at.y),
+  }
+
+  project.continue_gesture(design => carry(edit design, held.piece, center))
+}
+
+// The tremor in a click mustn't pull a part onto the grid from a position that was typed.
+fn snap(start: Int, travel: Int) -> Int {
+  if travel.abs() < grid / 2 { start } else { (start + travel + grid / 2).round_down(grid) }
+}
+
+fn carry(edit design: Design, piece: Piece, center: Point) {
+  match piece {
+    :part(part) => {
+      pose = design.poses[part]
+      (x, y) = design.board.pull_inside(Area { ..design.parts[part].area(pose), center })
+      design.place(part, Pose { ..pose, x, y })
+    }
+    :screw(screw) => {
+      (x, y) = design.board.pull_inside(Area { center, width: 300, height: 300 })
+      design.board.screws[screw].x = x
+      design.board.screws[screw].y = y
+    }
+  }
+}
+
+pub fn drop(pointer: Int) {
+  if @grip?.pointer != pointer { return }
+  @grip = none
+  project.finish_gesture()
+}
+
+pub fn cancel_drag() {
+  if @grip.take() is not none { project.cancel_gesture() }
+}
+
+pub fn turn(quarters: Int) {
+  move_selected((design, part) => design.place(part, design.poses[part].turned(quarters)))
+}
+
+pub fn flip() {
+  move_selected((design, part) => design.place(part, design.poses[part].flipped()))
+}
+
+pub fn set_pose(pose: Pose) { move_selected((design, part) => design.place(part, pose)) }
+
+pub fn nudge(across: Int, up: Int) {
+  move_selected((design, part) => {
+    pose = design.poses[part]
+    carry(edit design, :part(part), Point { x: pose.x + across * grid, y: pose.y + up * grid })
+  })
+}
+
+pub fn toggle_pinned() {
+  part = @selected else return
+  project.change(design => design.parts[part].is_pinned = not design.parts[part].is_pinned)
+}
+
+// A part that's turned or flipped in the middle of a drag stays in the hand.
+fn move_selected(move: fn(edit Design, Size)) {
+  part = @selected else return
+  if project.parts[part].is_pinned {
+    toasts.show("{project.parts[part].name} is pinned. Unpin it to move it.")
+  } else if @is_dragging {
+    project.continue_gesture(design => move(edit design, part))
+  } else {
+    project.change(design => move(edit design, part))
+  }
+}
