@@ -5,4 +5,25 @@
 :root { --bench: #0a0f12; --gold: #edc565; --good: #6fdca4; --bad: #ff7b7b; --font-size: 14px; }
 
 .app { display: flex; flex-direction: column; height: 100dvh; }
-.app > main { flex: 1; min-height: 0; display: grid; }
+.app > main { flex: 1; min-height: 0; display: grid; grid-template-columns: minmax(0, 1fr) 20rem; }
+
+.panel { display: flex; flex-direction: column; gap: 1.2rem; padding: 0.9rem; overflow-y: auto; background: var(--card); }
+.panel > * { flex: none; }
+.panel section { display: flex; flex-direction: column; gap: 0.6rem; }
+.panel header { display: flex; align-items: center; justify-content: space-between; }
+.panel h2 { margin: 0; font-size: 0.95rem; }
+.panel p { margin: 0; }
+
+/* A row in one of the panels' lists. */
+.item { display: flex; align-items: center; gap: 0.7rem; width: 100%; padding: 0.4rem 0.6rem; border-radius: var(--radius); text-align: start; }
+button.item:hover, .item[aria-pressed="true"] { background: #edc56522; }
+.item .words { display: grid; flex: 1; min-width: 0; overflow-wrap: anywhere; }
+.item small { color: var(--muted-foreground); }
+
+.app .good { color: var(--good); }
+.app .bad { color: var(--bad); }
+
+@media (width < 62rem) {
+  .app { height: auto; }
+  .app > main { grid-template-columns: minmax(0, 1fr); }
+}

@@ -10,7 +10,7 @@ pub const grid = 50
 
 pub type Piece = part(Size) | screw(Size)
 
-data Grip { piece: Piece, pointer: Int, pressed_at: Point, center: Point }
+data Grip { gesture: Int?, piece: Piece, pointer: Int, pressed_at: Point, center: Point }
 
 // A name still means the same part after an Undo or a removal, where an index might not.
 var selected_name: Text? = none
@@ -20,7 +20,7 @@ var grip: Grip? = none
 pub var lit_group: Text? = none
 
 pub live selected = if @selected_name is some(name) { project.design.find(name) } else { none }
-pub live is_dragging = @grip is not none and project.is_in_gesture
+pub live is_dragging = @grip is some(held) and held.gesture == project.gesture
 
 pub fn select(name: Text?) { @selected_name = name }
 
@@ -35,7 +35,7 @@ pub fn grab(piece: Piece, pointer: Int, pressed_at: Point) {
   }
 
   if piece is :part(part) { select(project.parts[part].name) }
-  @grip = Grip { piece, pointer, pressed_at, center }
+  @grip = Grip { gesture: project.gesture, piece, pointer, pressed_at, center }
 }
 
 pub fn drag(pointer: Int, to: Point) {
@@ -70,13 +70,13 @@ fn carry(edit design: Design, piece: Piece, center: Point) {
 }
 
 pub fn drop(pointer: Int) {
-  if @grip?.pointer != pointer { return }
+  if not @is_dragging or @grip?.pointer != pointer { return }
   @grip = none
   project.finish_gesture()
 }
 
 pub fn cancel_drag() {
-  if @grip.take() is not none { project.cancel_gesture() }
+  if @is_dragging { project.cancel_gesture() }
 }
 
 pub fn turn(quarters: Int) {

@@ -3,6 +3,7 @@ import storage
 import extra/undo
 import ../rules/design { Design }
 import ../rules/examples
+import ../rules/problems { problems_of }
 import ../rules/wiring { Circuit, Effort }
 
 live store = storage.slot("design", examples.weather_badge(), on.outside_change: start_afresh())
@@ -10,10 +11,14 @@ var history = undo.History<Design>.new(max_steps: 200)
 
 // A gesture such as a drag works on this copy, and is saved as a single step when it ends.
 var draft: Design? = none
+var gestures_begun = 0
 
 pub live saved = @store.value
 pub live design = @draft else @saved
-pub live is_in_gesture = @draft is not none
+
+// Each gesture has a number, by which its owner can tell that another has taken over.
+pub live gesture: Int? = if @draft is none { none } else { @gestures_begun }
+
 pub live can_undo = @history.can_undo()
 pub live can_redo = @history.can_redo()
 
@@ -21,6 +26,7 @@ pub live parts = @design.parts
 pub live circuit = Circuit(@parts)
 pub live threads = @circuit.threads(@design.poses)
 pub live effort = Effort(@threads)
+pub live problems = problems_of(@design, @design.poses)
 
 // Makes one step that can be undone, after ending any gesture.
 pub fn change<E>(make_change: fn(edit Design) fails E) fails E {
@@ -39,6 +45,7 @@ fn save(next: Design) {
 pub fn begin_gesture() {
   finish_gesture()
   @draft = @saved
+  @gestures_begun += 1
 }
 
 // This does nothing if something else has ended the gesture.

@@ -8,7 +8,6 @@
 
 .outline { fill: #0f4632; stroke: #3f8f6c; stroke-width: 20; }
 .dots { fill: url(#dots); }
-.overlay { pointer-events: none; }
 
 .clear-area { fill: #0003; stroke: #dfeee688; stroke-width: 12; stroke-dasharray: 45 40; }
 .hole { fill: var(--bench); stroke: #c9a653; }
@@ -16,16 +15,3 @@
 .part, .screw { cursor: grab; outline: none; }
 .dragging .part, .dragging .screw { cursor: grabbing; }
 #drawing .pinned { cursor: not-allowed; }
-
-.thread {
-  stroke-width: 1.6px;
-  stroke-linecap: round;
-  vector-effect: non-scaling-stroke;
-  transition: opacity 0.15s;
-}
-.layer-bottom { stroke-dasharray: 1 5; }
-.layer-through { stroke-dasharray: 8 6; }
-.thread.lit { stroke-width: 3px; }
-.thread.faint { opacity: 0.45; }
-
-.selection { fill: none; stroke: #fff; stroke-width: 22; }

@@ -2,12 +2,12 @@
 import page
 import ../rules/board { Screw }
 import ../rules/design { Design }
-import ../rules/geometry { Area, Point }
-import ../rules/wiring { Thread }
+import ../rules/geometry { Point }
 import ../state/hand { Piece }
+import ../state/motion
 import ../state/project
-import ./colors { hue_of }
-import ./footprint { Footprint, NameTag }
+import ./footprint { Footprint }
+import ./overlay { Overlay }
 
 const margin = 200
 
@@ -60,15 +60,7 @@ pub view Drawing() {
       <rect class="dots" width={@board.width} height={@board.height}/>
       for i, screw in @board.screws key i { <ScrewHole index={i} screw={screw}/> }
       <Parts/>
-      <g class="overlay">
-        for i, thread in project.threads key i { <ThreadLine thread={thread}/> }
-        if hand.selected is some(part) {
-          <Halo class="selection" area={project.parts[part].area(project.design.poses[part])}/>
-        }
-        for i, part in project.parts key part.name {
-          <NameTag part={part} pose={project.design.poses[i]}/>
-        }
-      </g>
+      <Overlay/>
     </g>
   </svg>
 }
@@ -103,39 +95,7 @@ view Parts() {
       on.pointerdown={press(:part(index), event)}
       on.pointermove={}
     >
-      <Footprint part={part} pose={project.design.poses[index]}/>
+      <Footprint part={part} pose={motion.poses[index]}/>
     </g>
   }
-}
-
-view ThreadLine(thread: Thread) {
-  live group = project.circuit.groups[thread.group].name
-  live is_lit = if hand.lit_group is some(lit) {
-    lit == @group
-  } else {
-    hand.selected == thread.from.part or hand.selected == thread.to.part
-  }
-
-  <line
-    class="thread layer-{thread.layer.name}"
-    class.lit={@is_lit}
-    class.faint={not @is_lit and (hand.lit_group is not none or hand.selected is not none)}
-    stroke="oklch(0.86 0.14 {hue_of(@group)})"
-    x1={thread.line.from.x}
-    y1={thread.line.from.y}
-    x2={thread.line.to.x}
-    y2={thread.line.to.y}
-  />
-}
-
-// An outline a little way outside an area.
-view Halo(area: Area, ...rect) {
-  <rect
-    x={area.center.x - area.width / 2 - 40}
-    y={area.center.y - area.height / 2 - 40}
-    width={area.width + 80}
-    height={area.height + 80}
-    rx="60"
-    ...
-  />
 }
