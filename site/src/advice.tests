@@ -42,3 +42,17 @@ test "untangling the example mends its problems and halves its effort" {
   expect after < before / 2.0
   expect tab.count(css(".problem")) == 0 and tab.is_disabled("Untangle")
 }
+
+test "untangling can be stopped, and is undone in one step" {
+  tab = open_tab("/")
+  wait(1s)
+  before = figures(tab)
+  tab.click("Untangle")
+  wait(1s)
+  tab.click("Stop")
+  stopped_at = figures(tab)
+  wait(2s)
+  expect figures(tab) == stopped_at and stopped_at != before
+  tab.click("Undo")
+  expect figures(tab) == before
+}

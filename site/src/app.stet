@@ -1,10 +1,21 @@
+import widgets/shortcuts
 import widgets/toasts
 import widgets/tooltips
+import ./state/commands
+import ./state/dialogs
 import ./views/advice { Problems, Suggestions }
+import ./views/help { Help }
 import ./views/stage { Stage }
+import ./views/top_bar { TopBar }
 
 view Page() {
-  <div class="app dark">
+  var listener = shortcuts.Listener()
+
+  <div
+    class="app dark"
+    on.keydown={if @listener.press(event, commands.available) is some(id) { commands.run(id) }}
+  >
+    <TopBar/>
     <main>
       <Stage/>
       <aside class="panel" aria-label="Advice">
@@ -12,7 +23,16 @@ view Page() {
         <Problems/>
       </aside>
     </main>
+    <OpenDialog/>
     <toasts.ToastList/>
     <tooltips.Tooltips/>
   </div>
+}
+
+view OpenDialog() {
+  shown = dialogs.shown else return
+
+  match shown {
+    :help => <Help/>
+  }
 }

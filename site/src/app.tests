@@ -1,4 +1,4 @@
-import test_tabs { css, open_tab }
+import test_tabs { css, wait }
 import ./page_helpers { figures, open_crossed, point_at, threads }
 
 with test_tabs
@@ -29,4 +29,64 @@ test "a pinned connector can't be dragged" {
   point_at(tab, 20.0, 20.0)
   tab.pointer_up()
   expect figures(tab) == "35.0 | 30.0 mm | 1 | 0"
+}
+
+test "turning and flipping carry the threads with their pins" {
+  tab = open_crossed()
+  tab.focus("R1 on the board")
+  tab.click("Turn left")
+  expect threads(tab) == ["350 500 500 1050", "650 500 500 750", "650 500 2650 500"]
+  tab.press("shift+r")
+  tab.press("f")
+  expect threads(tab) == ["350 500 350 900", "650 500 650 900", "650 500 2650 500"]
+  expect figures(tab) == "34.0 | 28.0 mm | 0 | 2"
+  expect tab.count(css(".layer-through")) == 2
+}
+
+test "a drag with a turn in it is one step, and Escape cancels another" {
+  tab = open_crossed()
+  point_at(tab, 28.0, 5.0)
+  tab.pointer_down()
+  point_at(tab, 18.0, 5.0)
+  for _ in 0..2 { tab.press("r") }
+  tab.pointer_up()
+  expect figures(tab) == "28.0 | 23.0 mm | 1 | 0"
+  tab.pointer_down()
+  point_at(tab, 30.0, 15.0)
+  tab.press("escape")
+  point_at(tab, 30.0, 16.0)
+  tab.pointer_up()
+  expect figures(tab) == "28.0 | 23.0 mm | 1 | 0"
+  tab.click("Undo")
+  expect figures(tab) == "35.0 | 30.0 mm | 1 | 0" and tab.is_disabled("Undo")
+  tab.click("Redo")
+  expect figures(tab) == "28.0 | 23.0 mm | 1 | 0"
+}
+
+test "a part follows the pointer when the board is zoomed" {
+  tab = open_crossed()
+  tab.focus("R2 on the board")
+  tab.type("Y", "15")
+  tab.click("Zoom in")
+  wait(1s)
+  point_at(tab, 28.0, 15.0)
+  tab.pointer_down()
+  point_at(tab, 20.0, 12.0)
+  tab.pointer_up()
+  expect (tab.value("X"), tab.value("Y")) == ("20.00", "12.00")
+}
+
+test "a position can be typed or nudged, unless it's off the board or the part is pinned" {
+  tab = open_crossed()
+  tab.focus("R2 on the board")
+  tab.press("left")
+  expect tab.value("X") == "27.50"
+  tab.type("X", "99")
+  tab.press("enter")
+  expect tab.is_visible("X must be from 0 to 40 mm.") and tab.value("X") == "27.50"
+  tab.type("X", "10.2")
+  tab.click("Pin")
+  tab.press("r")
+  expect tab.is_visible("R2 is pinned. Unpin it to move it.")
+  expect figures(tab) == "17.2 | 12.2 mm | 1 | 0"
 }

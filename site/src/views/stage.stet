@@ -4,6 +4,7 @@ import ../rules/millimeters
 import ../rules/wiring { crossing_cost, via_cost }
 import ../state/project
 import ./drawing { Drawing }
+import ./selection_bar { SelectionBar }
 
 pub view Stage() {
   <section class="stage" aria-label="Arrangement">
@@ -13,6 +14,7 @@ pub view Stage() {
         <div class="centered"><Drawing/></div>
       </Zoomable>
     </div>
+    <SelectionBar/>
   </section>
 }
 

@@ -1,0 +1,30 @@
+// Small controls that several panels share.
+import widgets/toasts
+import ../rules/millimeters { Millimeters }
+
+// A button that shows only an icon.
+pub view Tool(label: Str, children: view(), ...button) {
+  <button type="button" class="ghost icon" aria-label={label} data-tip={label} ...>
+    children()
+  </button>
+}
+
+// A field in millimeters, which sends a length only if it's within the limits.
+pub view LengthField(label: Str, length: Int, least: Int = 0, most: Int, on.enter: Int, ...input) {
+  fn enter(typed: Millimeters) {
+    if least <= typed.units <= most { return on.enter(typed.units) }
+    toasts.show(
+      "{label} must be from {millimeters.exact(least)} to {millimeters.exact(most)} mm.",
+      kind: :warning,
+    )
+  }
+
+  <input
+    class="length"
+    inputmode="decimal"
+    aria-label={label}
+    value={Millimeters.units(length)}
+    on.change={enter(value)}
+    ...
+  />
+}

@@ -1,0 +1,21 @@
+import widgets/dialog
+import widgets/shortcuts
+import ../state/commands
+import ../state/dialogs
+
+pub view Help() {
+  <dialog.Dialog aria-label="How it works" on.close={dialogs.close()}>
+    <h2>"How it works"</h2>
+    <p>
+      "Each group of connected pins is joined by its shortest tree of threads. The shorter they are, and the less they cross, the easier the board will be to wire."
+    </p>
+    <p>
+      "Parts on the bottom are blue, and are seen through the board. Threads between them are dotted, and one that changes sides by a via is dashed."
+    </p>
+    <p>
+      "Suggestions never move a pinned part, overlap parts on the same side, or enter the circle round a screw."
+    </p>
+    <shortcuts.Sheet commands={commands.all}/>
+    <footer><button on.click={dialogs.close()}>"Close"</button></footer>
+  </dialog.Dialog>
+}

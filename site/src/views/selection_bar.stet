@@ -1,0 +1,68 @@
+// The controls for the selected part.
+import icons { Icon }
+import ../rules/part { Part }
+import ../rules/pose { Pose }
+import ../state/hand
+import ../state/project
+import ./controls { LengthField, Tool }
+
+pub view SelectionBar() {
+  <div class="selection-bar">
+    if hand.selected is some(part) {
+      <Controls
+        key={project.parts[part].name}
+        part={project.parts[part]}
+        pose={project.design.poses[part]}
+      />
+    } else {
+      <span class="muted">
+        "Drag a part, and watch its threads. "
+        <kbd>"R"</kbd>
+        " turns it and "
+        <kbd>"F"</kbd>
+        " flips it. Or press Untangle."
+      </span>
+    }
+  </div>
+}
+
+view Controls(part: Part, pose: Pose) {
+  live board = project.design.board
+
+  <span class="identity">
+    <strong>{part.name}</strong> " {pose.side.name}, {pose.turn.degrees}°"
+  </span>
+  <span class="set">
+    "X"
+    <LengthField
+      label="X"
+      length={pose.x}
+      most={@board.width}
+      disabled={part.is_pinned}
+      on.enter={hand.set_pose(Pose { ..pose, x: value })}
+    />
+    "Y"
+    <LengthField
+      label="Y"
+      length={pose.y}
+      most={@board.height}
+      disabled={part.is_pinned}
+      on.enter={hand.set_pose(Pose { ..pose, y: value })}
+    />
+  </span>
+  <span class="set">
+    <Tool label="Turn left" disabled={part.is_pinned} on.click={hand.turn(1)}>
+      <Icon name={icons.rotate_ccw}/>
+    </Tool>
+    <Tool label="Turn right" disabled={part.is_pinned} on.click={hand.turn(-1)}>
+      <Icon name={icons.rotate_cw}/>
+    </Tool>
+    <button class="ghost" disabled={part.is_pinned} on.click={hand.flip()}>
+      <Icon name={icons.layers}/>"Flip"
+    </button>
+    <button class="ghost" on.click={hand.toggle_pinned()}>
+      <Icon name={icons.pin}/>
+      if part.is_pinned { "Unpin" } else { "Pin" }
+    </button>
+  </span>
+}
