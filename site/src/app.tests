@@ -90,3 +90,17 @@ test "a position can be typed or nudged, unless it's off the board or the part i
   expect tab.is_visible("R2 is pinned. Unpin it to move it.")
   expect figures(tab) == "17.2 | 12.2 mm | 1 | 0"
 }
+
+test "the squares that two groups share are shaded" {
+  // A and B cross at (5, 7), which is on the line between two squares.
+  tab = open_crossed()
+  expect tab.texts(css(".figures dd"))[4] == "2"
+  corners = [1, 2].map(
+    n => ["x", "y"]
+      .map(axis => tab.attribute(css("rect.heat-2:nth-child({n})"), axis) else "?")
+      .join(" ")
+  )
+  expect corners == ["250 500", "500 500"]
+  tab.click("Shade congestion")
+  expect tab.count(css("rect.heat-2")) == 0
+}

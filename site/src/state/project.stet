@@ -1,6 +1,7 @@
 // The design that's open. It's saved in the browser at every change, and changes can be undone.
 import storage
 import extra/undo
+import ../rules/congestion { contested_squares }
 import ../rules/design { Design }
 import ../rules/examples
 import ../rules/problems { problems_of }
@@ -26,6 +27,7 @@ pub live parts = @design.parts
 pub live circuit = Circuit(@parts)
 pub live threads = @circuit.threads(@design.poses)
 pub live effort = Effort(@threads)
+pub live congestion = contested_squares(@design.board, @threads)
 pub live problems = problems_of(@design, @design.poses)
 
 // Makes one step that can be undone, after ending any gesture.

@@ -8,6 +8,7 @@ import ../state/motion
 import ../state/project
 import ./footprint { Footprint }
 import ./overlay { Overlay }
+import ./shading { Shading }
 
 const margin = 200
 
@@ -60,6 +61,7 @@ pub view Drawing() {
       <rect class="dots" width={@board.width} height={@board.height}/>
       for i, screw in @board.screws key i { <ScrewHole index={i} screw={screw}/> }
       <Parts/>
+      <Shading/>
       <Overlay/>
     </g>
   </svg>

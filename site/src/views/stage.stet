@@ -5,6 +5,7 @@ import ../rules/wiring { crossing_cost, via_cost }
 import ../state/project
 import ./drawing { Drawing }
 import ./selection_bar { SelectionBar }
+import ./shading { ShadingKey }
 
 pub view Stage() {
   <section class="stage" aria-label="Arrangement">
@@ -14,6 +15,7 @@ pub view Stage() {
         <div class="centered"><Drawing/></div>
       </Zoomable>
     </div>
+    <ShadingKey/>
     <SelectionBar/>
   </section>
 }
@@ -31,5 +33,6 @@ view Figures() {
     <div><dt>"Threads"</dt><dd>"{millimeters.rounded(project.effort.length)} mm"</dd></div>
     <div><dt>"Crossings"</dt><dd>"{project.effort.crossings}"</dd></div>
     <div><dt>"Vias"</dt><dd>"{project.effort.vias}"</dd></div>
+    <div><dt>"Busy squares"</dt><dd>"{project.congestion.size}"</dd></div>
   </dl>
 }
