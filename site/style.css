@@ -5,7 +5,7 @@
 :root { --bench: #0a0f12; --gold: #edc565; --good: #6fdca4; --bad: #ff7b7b; --font-size: 14px; }
 
 .app { display: flex; flex-direction: column; height: 100dvh; }
-.app > main { flex: 1; min-height: 0; display: grid; grid-template-columns: minmax(0, 1fr) 20rem; }
+.app > main { flex: 1; min-height: 0; display: grid; grid-template-columns: 20rem minmax(0, 1fr) 20rem; }
 
 .panel { display: flex; flex-direction: column; gap: 1.2rem; padding: 0.9rem; overflow-y: auto; background: var(--card); }
 .panel > * { flex: none; }
@@ -19,6 +19,14 @@
 button.item:hover, .item[aria-pressed="true"] { background: #edc56522; }
 .item .words { display: grid; flex: 1; min-width: 0; overflow-wrap: anywhere; }
 .item small { color: var(--muted-foreground); }
+.item .tag { min-width: 2.1rem; }
+.rows { margin: 0 -0.4rem; padding: 0; list-style: none; outline: none; }
+.rows li { display: flex; align-items: center; margin: 0; }
+.rows .icon { flex: none; }
+.rows li > button.icon { color: var(--muted-foreground); }
+
+input.length { width: 4.6rem; min-width: 0; text-align: end; }
+.field-pair { display: grid; grid-template-columns: repeat(2, minmax(0, 1fr)); gap: 0.8rem; }
 
 .app .good { color: var(--good); }
 .app .bad { color: var(--bad); }

@@ -5,6 +5,8 @@ import ./state/commands
 import ./state/dialogs
 import ./views/advice { Problems, Suggestions }
 import ./views/help { Help }
+import ./views/part_dialog { PartDialog }
+import ./views/part_list { PartList }
 import ./views/stage { Stage }
 import ./views/top_bar { TopBar }
 
@@ -17,6 +19,7 @@ view Page() {
   >
     <TopBar/>
     <main>
+      <aside class="panel" aria-label="Design"><PartList/></aside>
       <Stage/>
       <aside class="panel" aria-label="Advice">
         <Suggestions/>
@@ -34,5 +37,6 @@ view OpenDialog() {
 
   match shown {
     :help => <Help/>
+    :part(index) => <PartDialog index={index}/>
   }
 }

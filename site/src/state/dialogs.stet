@@ -1,6 +1,6 @@
 // Which dialog is open, if any.
 
-pub type Dialog = help
+pub type Dialog = help | part(index: Size?)
 
 pub var shown: Dialog? = none
 

@@ -6,6 +6,7 @@ import ../rules/design { Design }
 import ../rules/examples
 import ../rules/problems { problems_of }
 import ../rules/wiring { Circuit, Effort }
+import ./dialogs
 
 live store = storage.slot("design", examples.weather_badge(), on.outside_change: start_afresh())
 var history = undo.History<Design>.new(max_steps: 200)
@@ -73,8 +74,9 @@ pub fn step_forward() {
   if @history.redo(edit later) { @store.set(later) }
 }
 
-// Another tab has saved, and neither Undo nor a gesture here should erase its work.
+// Another tab has saved, and no form, Undo or gesture here should erase its work.
 fn start_afresh() {
+  dialogs.close()
   @history.clear()
   @draft = none
 }

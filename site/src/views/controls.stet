@@ -1,6 +1,8 @@
 // Small controls that several panels share.
+import widgets/dialog
 import widgets/toasts
 import ../rules/millimeters { Millimeters }
+import ../state/dialogs
 
 // A button that shows only an icon.
 pub view Tool(label: Str, children: view(), ...button) {
@@ -27,4 +29,19 @@ pub view LengthField(label: Str, length: Int, least: Int = 0, most: Int, on.ente
     on.change={enter(value)}
     ...
   />
+}
+
+// A click outside doesn't close it, since that would lose a half-filled form.
+pub view FormDialog(title: Str, mistake: Str, children: view(), on.save) {
+  <dialog.AlertDialog aria-label={title} on.close={dialogs.close()}>
+    <form on.submit={on.save()}>
+      <h2>{title}</h2>
+      children()
+      if not mistake.is_empty() { <p class="bad" role="alert">{mistake}</p> }
+      <footer>
+        <button type="button" on.click={dialogs.close()}>"Cancel"</button>
+        <button class="primary">"Save"</button>
+      </footer>
+    </form>
+  </dialog.AlertDialog>
 }

@@ -1,0 +1,81 @@
+// Turns what's typed about a part into its pins, and finds a new part a name and a place.
+import unicode
+import ./design { Design }
+import ./geometry { Area, squared_distance }
+import ./part { Part, Pin, max_pins }
+import ./pose { Pose }
+import ./problems { area_of }
+
+pub data Mistake { message: Text }
+
+// Reads a count such as "8", or names such as "VCC GND OUT". A pin that was there `before` keeps
+// its group, even if it has been renamed where it stands.
+pub fn read_pins(typed: Str, before: [Pin]) -> List<Pin> fails Mistake {
+  names = pin_names(typed)
+  List.filled_by(names.size, i => {
+    if before.first_where(pin => pin.name == names[i]) is some(same) { return same }
+    is_renamed = names.size == before.size and not names.has(before[i].name)
+    Pin { name: names[i], group: if is_renamed { before[i].group } else { none } }
+  })
+}
+
+fn pin_names(typed: Str) -> List<Text> fails Mistake {
+  spaced = typed.replace(",", " ")
+  names: List<Text> = spaced.words().list().map(word => "{word}")
+  count = typed.trim().to_int()
+  if not 0 <= (count else names.size) <= max_pins {
+    fail Mistake { message: "A part can have from 0 to {max_pins} pins." }
+  }
+
+  if count is some(wanted) { return List.filled_by(wanted, i => "{i + 1}") }
+  for i, name in names {
+    if names[..i].has(name) { fail Mistake { message: "Two pins are called {name}." } }
+  }
+
+  names
+}
+
+// The reverse of `read_pins`. A comma stops a lone name such as "3" from being read as a count.
+pub fn write_pins(pins: [Pin]) -> Text {
+  names = pins.map(pin => pin.name).join(" ")
+  if names.to_int() is none { names } else { "{names}," }
+}
+
+// Returns the name without spaces round it, unless it's blank or one of those that are `taken`.
+pub fn read_name(typed: Str, taken: [Text]) -> Text fails Mistake {
+  name = unicode.trim(typed)
+  if name.is_empty() { fail Mistake { message: "Give it a name." } }
+  if taken.any(other => unicode.lower(other) == unicode.lower(name)) {
+    fail Mistake { message: "The name {name} is taken." }
+  }
+
+  name
+}
+
+pub fn unused_name(prefix: Str, taken: [Text]) -> Text {
+  var number = 1
+  while taken.any(name => name.equals_no_case_ascii("{prefix}{number}")) { number += 1 }
+  "{prefix}{number}"
+}
+
+// The free spot that's nearest the middle of the board, or the middle itself if there's none.
+pub fn free_pose(design: Design, part: Part) -> Pose {
+  board = design.board
+  middle = Pose { x: board.width / 2, y: board.height / 2 }
+  spacing = (max(board.width, board.height) / 60).round_up(50)
+  var free = List<Pose>()
+  for column in 0..=board.width / spacing {
+    for row in 0..=board.height / spacing {
+      pose = Pose { x: column * spacing, y: row * spacing }
+      if is_free(design, part.area(pose)) { free.push(pose) }
+    }
+  }
+
+  free.min_by(pose => squared_distance(pose.center(), middle.center())) else middle
+}
+
+fn is_free(design: Design, area: Area) -> Bool {
+  design.board.holds(area)
+    and not design.board.screws.any(screw => screw.is_blocked_by(area))
+    and not design.parts.size.any_below(part => area.overlaps(area_of(design, design.poses, part)))
+}

@@ -1,0 +1,18 @@
+fn groups_after(typed: Str) -> Text {
+  before = [Pin { name: "IN", group: "A" }, Pin { name: "OUT", group: "B" }]
+  read_pins(typed, before).map(pin => "{pin.name}={pin.group else ""}").join(" ")
+}
+
+test "pins keep their groups when they're reordered, renamed or added to" {
+  expect groups_after("OUT, IN") == "OUT=B IN=A"
+  expect groups_after("VIN OUT") == "VIN=A OUT=B"
+  expect groups_after("EN IN OUT") == "EN= IN=A OUT=B"
+  expect groups_after("OUT EN") == "OUT=B EN="
+  expect groups_after("3") == "1= 2= 3="
+  expect groups_after("") == ""
+}
+
+expect read_pins(each("A A", "145", "-1"), []) fails Mistake { .. }
+expect read_pins(write_pins([Pin { name: "3" }]), []) == [Pin { name: "3" }]
+expect read_name(" r1 ", ["R1"]) fails Mistake { message: "The name r1 is taken." }
+expect unused_name("R", ["r1", "R3"]) == "R2"

@@ -1,0 +1,106 @@
+// The form that adds a part or changes one, with a picture that follows what's typed.
+import ../rules/millimeters { Millimeters }
+import ../rules/part { Kind, Part, Pin, PinLayout }
+import ../rules/part_entry { free_pose, read_name, read_pins, unused_name, write_pins }
+import ../rules/pose { Pose }
+import ../state/dialogs
+import ../state/hand
+import ../state/project
+import ./controls { FormDialog }
+import ./footprint { Footprint }
+
+type TypedSize = Millimeters where 0.5 <= it <= 200, "Give a size from 0.5 to 200 mm."
+
+const new_part = Part {
+  name: "",
+  kind: :chip,
+  width: 600,
+  height: 600,
+  layout: :two_edges,
+  pins: [],
+}
+
+// With no `index`, it adds a part.
+pub view PartDialog(index: Size?) {
+  var original = if index is some(part) { project.parts[part] } else { new_part }
+  var name = @original.name
+  var description = @original.description
+  var kind = @original.kind
+  var layout = @original.layout
+  var width: TypedSize? = TypedSize.of(Millimeters.units(@original.width))
+  var height: TypedSize? = TypedSize.of(Millimeters.units(@original.height))
+  var typed_pins = if index is none { "8" } else { write_pins(@original.pins) }
+  var mistake = ""
+
+  live taken = project.parts.map(part => part.name).filter(other => other != @original.name)
+  live usual_name = unused_name(@kind.prefix, @taken)
+  live pins: List<Pin> = read_pins(@typed_pins, @original.pins) catch _ { [] }
+  live sketch = Part {
+    ..@original,
+    description: @description.trim(),
+    kind: @kind,
+    layout: @layout,
+    width: @width?.units else @original.width,
+    height: @height?.units else @original.height,
+    pins: @pins,
+  }
+
+  fn save() {
+    chosen_name = read_name(if @name.is_blank() { @usual_name } else { @name }, @taken)
+    part = Part { ..@sketch, name: chosen_name, pins: read_pins(@typed_pins, @original.pins) }
+    project.change(design => match index {
+      // allow(slow-guard): This runs once for each edit.
+      some(existing) => design.parts[existing] = part
+      none => design.add_part(part, free_pose(design, part))
+    })
+
+    hand.select(part.name)
+    dialogs.close()
+  }
+
+  <FormDialog
+    title={if index is none { "New part" } else { "Change {@original.name}" }}
+    mistake={@mistake}
+    on.save={save() catch e { @mistake = e.message }}
+  >
+    <Sketch part={@sketch}/>
+    <div class="field-pair">
+      <label>
+        "Name" <input autofocus maxlength="12" placeholder={@usual_name} value={edit @name}/>
+      </label>
+      <label>"Description" <input value={edit @description}/></label>
+      <label>"Width (mm)" <input required inputmode="decimal" value={edit @width}/></label>
+      <label>"Height (mm)" <input required inputmode="decimal" value={edit @height}/></label>
+      <label>
+        "Kind"
+        <select value={edit @kind}>
+          for choice in Kind.all { <option value={choice.name}>{choice.label}</option> }
+        </select>
+      </label>
+      <label>
+        "Pin layout"
+        <select value={edit @layout}>
+          for choice in PinLayout.all { <option value={choice.name}>{choice.label}</option> }
+        </select>
+      </label>
+    </div>
+    <label>
+      "Pins"
+      <input aria-label="Pins" value={edit @typed_pins}/>
+      <small>
+        "A count such as 8, or names such as VCC GND OUT. They go counterclockwise from the square pad."
+      </small>
+    </label>
+  </FormDialog>
+}
+
+view Sketch(part: Part) {
+  <svg
+    class="sketch"
+    role="img"
+    aria-label="The part's shape"
+    viewBox="{-part.width * 3 / 5} {-part.height * 3 / 5} {part.width * 6 / 5} {part.height * 6 / 5}"
+  >
+    <g transform="scale(1 -1)"><Footprint part={part} pose={Pose { x: 0, y: 0 }}/></g>
+  </svg>
+}
