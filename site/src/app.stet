@@ -4,9 +4,11 @@ import widgets/tooltips
 import ./state/commands
 import ./state/dialogs
 import ./views/advice { Problems, Suggestions }
+import ./views/design_panel { DesignPanel }
+import ./views/group_dialog { GroupDialog }
 import ./views/help { Help }
+import ./views/pair_list { PairDialog }
 import ./views/part_dialog { PartDialog }
-import ./views/part_list { PartList }
 import ./views/stage { Stage }
 import ./views/top_bar { TopBar }
 
@@ -19,7 +21,7 @@ view Page() {
   >
     <TopBar/>
     <main>
-      <aside class="panel" aria-label="Design"><PartList/></aside>
+      <DesignPanel/>
       <Stage/>
       <aside class="panel" aria-label="Advice">
         <Suggestions/>
@@ -38,5 +40,7 @@ view OpenDialog() {
   match shown {
     :help => <Help/>
     :part(index) => <PartDialog index={index}/>
+    :group(index) => <GroupDialog index={index}/>
+    :pair(index) => <PairDialog index={index}/>
   }
 }

@@ -41,3 +41,52 @@ test "another tab's save closes a form here, and can't be undone from here" {
   wait(1s)
   expect tab.count(css("dialog")) == 0 and tab.is_visible("0 parts") and tab.is_disabled("Undo")
 }
+
+test "groups are listed with their lines, and no move changes their pins" {
+  tab = open_crossed()
+  tab.click("Connections")
+  expect tab.texts(css(".rows .words > span")) == ["A 1 line, 5.0 mm", "B 2 lines, 25.0 mm"]
+  tab.focus("R1 on the board")
+  for key in ["f", "r", "up"] {
+    tab.press(key)
+    expect tab.texts(css(".rows .words > small")) == ["J1.1, R1.2", "J1.2, R1.1, R2.1"]
+    expect threads(tab).size == 3
+  }
+
+  tab.click("Disconnect B")
+  expect threads(tab).size == 1
+}
+
+test "a new group needs two pins, and takes a pin out of its old group" {
+  tab = open_crossed()
+  tab.click("Connections")
+  tab.click("Connect pins")
+  tab.click("Save")
+  expect tab.is_visible("Choose at least two pins.")
+  for (typed, option) in [("r2.2", "R2.2"), ("r2.1", "R2.1 (leaves B)")] {
+    tab.type(css("#members"), typed)
+    tab.click(css("[role=option]", text: option))
+  }
+
+  tab.click("Save")
+  expect tab.texts(css(".rows .words > small")) == ["J1.1, R1.2", "J1.2, R1.1", "R2.1, R2.2"]
+  expect figures(tab) == "18.0 | 13.0 mm | 1 | 0"
+}
+
+test "a close pair is a problem until a suggestion brings it together" {
+  tab = open_crossed()
+  tab.click("Pairs")
+  tab.click("Keep close")
+  tab.type("Stays near", "J1")
+  tab.click("Save")
+  expect tab.is_visible("Choose two different parts.")
+  tab.type("Stays near", "R2")
+  tab.click("Save")
+  expect tab.is_visible("19 mm apart, of 3 allowed")
+  expect tab.texts(css(".problem")) == ["R2 is 16 mm too far from J1"]
+  wait(1s)
+  tab.click(css(".suggestion:first-child"))
+  expect tab.count(css(".problem")) == 0
+  tab.click("Release J1 and R2")
+  expect tab.is_visible("0 close pairs")
+}

@@ -49,6 +49,12 @@ pub fn Design.add_part(edit self, part: Part, pose: Pose) {
   self = Design { ..self, parts: @parts + [part], poses: @poses + [pose], kept }
 }
 
+// There have to be as many as before.
+pub fn Design.set_parts(edit self, parts: [Part]) {
+  // allow(slow-guard): This runs once for each edit.
+  @parts = parts
+}
+
 pub fn Design.remove_part(edit self, part: Size) {
   close_pairs = @close_pairs.filter(pair => pair.first != part and pair.second != part)
 

@@ -30,3 +30,19 @@ pub fn PinRef.group(self, parts: [Part]) -> Text? { parts[@part].pins[@pin].grou
 pub fn PinRef.label(self, parts: [Part]) -> Text {
   "{parts[@part].name}.{parts[@part].pins[@pin].name}"
 }
+
+// Makes exactly `members` the group `name`, in place of the group that's `replaced`. A pin that was
+// in another group leaves it.
+pub fn regrouped(
+  take parts: List<Part>,
+  replaced: Str,
+  name: Str,
+  members: [PinRef],
+) -> List<Part> {
+  for ref in all_pins(parts) {
+    edit pin = parts[ref.part].pins[ref.pin]
+    if members.has(ref) { pin.group = "{name}" } else if pin.group == replaced { pin.group = none }
+  }
+
+  parts
+}

@@ -1,0 +1,34 @@
+// The panel in which the design is described, with a tab for each of its lists.
+import widgets/tabs
+import ./group_list { GroupList }
+import ./pair_list { PairList }
+import ./part_list { PartList }
+
+table Topic | label: Str {
+  parts     | "Parts"
+  groups    | "Connections"
+  pairs     | "Pairs"
+}
+
+pub view DesignPanel() {
+  var topic = Topic.parts
+
+  <aside class="panel" aria-label="Design">
+    <tabs.Tabs
+      id="topics"
+      aria-label="Lists"
+      items={Topic.all}
+      selected={@topic}
+      on.select={@topic = value}
+    >
+      view label(tab) { {tab.label} }
+    </tabs.Tabs>
+    <tabs.Panel id="topics">
+      match @topic {
+        :parts => <PartList/>
+        :groups => <GroupList/>
+        :pairs => <PairList/>
+      }
+    </tabs.Panel>
+  </aside>
+}

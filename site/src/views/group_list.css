@@ -1,0 +1,1 @@
+.strand { align-self: stretch; width: 3px; border-radius: 2px; }

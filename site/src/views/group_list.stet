@@ -1,0 +1,57 @@
+import icons { Icon }
+import ../rules/groups { regrouped }
+import ../rules/millimeters
+import ../state/dialogs
+import ../state/hand
+import ../state/project
+import ./colors { hue_of }
+import ./controls { Tool }
+
+fn disconnect(name: Str) {
+  hand.light_group(none)
+  project.change(design => design.set_parts(regrouped(design.parts, name, name, [])))
+}
+
+pub view GroupList() {
+  live groups = project.circuit.groups
+
+  <section>
+    <header>
+      <h2>{@groups.size.with_noun("group")}</h2>
+      <button on.click={dialogs.open(:group(none))}><Icon name={icons.plus}/>"Connect pins"</button>
+    </header>
+    if @groups.is_empty() {
+      <p class="muted">
+        "Nothing is connected. Pins that you put in a group are joined by threads."
+      </p>
+    }
+    <ul class="rows" tabindex="-1" on.pointerleave={hand.light_group(none)}>
+      for i, group in @groups {
+        threads = project.threads.filter(thread => thread.group == i)
+        length = millimeters.rounded(threads.sum(thread => thread.length()))
+        <li on.pointerenter={hand.light_group(group.name)}>
+          <div class="item">
+            <span
+              class="strand"
+              style.background-color="oklch(0.86 0.14 {hue_of(group.name)})"
+            ></span>
+            <span class="words">
+              <span>
+                <strong>{group.name}</strong> <small>
+                  " {threads.size.with_noun("line")}, {length} mm"
+                </small>
+              </span>
+              <small>{group.pins.map(ref => ref.label(project.parts)).join(", ")}</small>
+            </span>
+          </div>
+          <Tool label="Edit {group.name}" on.click={dialogs.open(:group(i))}>
+            <Icon name={icons.pencil}/>
+          </Tool>
+          <Tool label="Disconnect {group.name}" on.click={disconnect(group.name)}>
+            <Icon name={icons.x}/>
+          </Tool>
+        </li>
+      }
+    </ul>
+  </section>
+}
