@@ -90,3 +90,18 @@ test "a close pair is a problem until a suggestion brings it together" {
   tab.click("Release J1 and R2")
   expect tab.is_visible("0 close pairs")
 }
+
+test "a smaller board takes its screws with it, and reports the parts that it leaves behind" {
+  tab = open_crossed()
+  tab.click("Board")
+  tab.type("Width", "20")
+  tab.press("enter")
+  expect tab.value("Screw 1 X") == "15.00"
+  expect tab.texts(css(".problem")) == ["R2 is over the board's edge"]
+  tab.click("Add screw")
+  tab.type("Screw 2 diameter", "12")
+  tab.press("enter")
+  expect tab.texts(css(".problem"))[0] == "R1 is in a screw's clear area"
+  tab.click("Remove screw 2")
+  expect tab.count(css(".problem")) == 1 and tab.count(css(".screw")) == 1
+}

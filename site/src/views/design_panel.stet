@@ -1,5 +1,6 @@
 // The panel in which the design is described, with a tab for each of its lists.
 import widgets/tabs
+import ./board_settings { BoardSettings }
 import ./group_list { GroupList }
 import ./pair_list { PairList }
 import ./part_list { PartList }
@@ -8,6 +9,7 @@ table Topic | label: Str {
   parts     | "Parts"
   groups    | "Connections"
   pairs     | "Pairs"
+  board     | "Board"
 }
 
 pub view DesignPanel() {
@@ -28,6 +30,7 @@ pub view DesignPanel() {
         :parts => <PartList/>
         :groups => <GroupList/>
         :pairs => <PairList/>
+        :board => <BoardSettings/>
       }
     </tabs.Panel>
   </aside>
