@@ -4,6 +4,7 @@ import widgets/tooltips
 import ./state/commands
 import ./state/dialogs
 import ./views/advice { Problems, Suggestions }
+import ./views/comparison { Comparison }
 import ./views/design_panel { DesignPanel }
 import ./views/group_dialog { GroupDialog }
 import ./views/help { Help }
@@ -26,6 +27,7 @@ view Page() {
       <aside class="panel" aria-label="Advice">
         <Suggestions/>
         <Problems/>
+        <Comparison/>
       </aside>
     </main>
     <OpenDialog/>
