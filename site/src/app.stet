@@ -1,11 +1,14 @@
+import widgets/dialog
 import widgets/shortcuts
 import widgets/toasts
 import widgets/tooltips
 import ./state/commands
 import ./state/dialogs
+import ./state/files
 import ./views/advice { Problems, Suggestions }
 import ./views/comparison { Comparison }
 import ./views/design_panel { DesignPanel }
+import ./views/export_dialog { ExportDialog }
 import ./views/group_dialog { GroupDialog }
 import ./views/help { Help }
 import ./views/pair_list { PairDialog }
@@ -21,7 +24,7 @@ view Page() {
     on.keydown={if @listener.press(event, commands.available) is some(id) { commands.run(id) }}
   >
     <TopBar/>
-    <main>
+    <main on.drop={if event.files.first() is some(file) { files.open_design(file) }}>
       <DesignPanel/>
       <Stage/>
       <aside class="panel" aria-label="Advice">
@@ -31,6 +34,7 @@ view Page() {
       </aside>
     </main>
     <OpenDialog/>
+    <dialog.ConfirmDialog/>
     <toasts.ToastList/>
     <tooltips.Tooltips/>
   </div>
@@ -41,6 +45,7 @@ view OpenDialog() {
 
   match shown {
     :help => <Help/>
+    :positions => <ExportDialog/>
     :part(index) => <PartDialog index={index}/>
     :group(index) => <GroupDialog index={index}/>
     :pair(index) => <PairDialog index={index}/>
