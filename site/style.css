@@ -22,6 +22,7 @@ button.item:hover, .item[aria-pressed="true"] { background: #edc56522; }
 .item .tag { min-width: 2.1rem; }
 .rows { margin: 0 -0.4rem; padding: 0; list-style: none; outline: none; }
 .rows li { display: flex; align-items: center; margin: 0; }
+.rows .item { flex: 1 1 0; min-width: 0; }
 .rows .icon { flex: none; }
 .rows li > button.icon { color: var(--muted-foreground); }
 
