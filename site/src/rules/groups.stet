@@ -5,10 +5,57 @@ pub data PinRef { part: Size, pin: Size }
 
 pub data Group { key name: Text, pins: List<PinRef> }
 
+pub spec fn is_pin(ref: PinRef, parts: [Part]) -> Bool {
+  ref.part < parts.size and ref.pin < parts[ref.part].pins.size
+}
+
+// Whether the engineer has put this pin in the group of that name.
+pub spec fn is_member(ref: PinRef, name: Text, parts: [Part]) -> Bool {
+  is_pin(ref, parts) and parts[ref.part].pins[ref.pin].group == name
+}
+
+pub spec fn has_no_repeats(pins: [PinRef]) -> Bool {
+  every later in 0..pins.size {
+    every earlier in 0..later { pins[earlier] != pins[later] }
+  }
+}
+
+// Each name that a pin gives has one group, which lists each of its pins once and no others.
+pub spec fn are_groups_of(groups: [Group], parts: [Part]) -> Bool {
+  (every later in 0..groups.size {
+    every earlier in 0..later { groups[earlier].name != groups[later].name }
+  })
+    and (every group in groups {
+      group.pins.size > 0
+        and has_no_repeats(group.pins)
+        and every ref in group.pins { is_member(ref, group.name, parts) }
+    })
+    and every ref: PinRef {
+      if is_pin(ref, parts) and parts[ref.part].pins[ref.pin].group is some(name) {
+        any group in groups { group.name == name and group.pins.has(ref) }
+      }
+    }
+}
+
 // In order of name.
 pub fn groups_of(parts: [Part]) -> List<Group> {
+  claim are_groups_of(result, parts)
+
   var members = Map<Text, List<PinRef>>()
-  for ref in all_pins(parts) {
+  refs = all_pins(parts)
+  for at, ref in refs {
+    invariant every name, pins in members {
+      pins.size > 0
+        and has_no_repeats(pins)
+        and every pin in pins { is_member(pin, name, parts) and refs[..at].has(pin) }
+    }
+
+    invariant every pin in refs[..at] {
+      if parts[pin.part].pins[pin.pin].group is some(name) {
+        members.get(name) is some(pins) and pins.has(pin)
+      }
+    }
+
     if ref.group(parts) is some(name) { members.get_or_insert(name, []).push(ref) }
   }
 
@@ -16,9 +63,24 @@ pub fn groups_of(parts: [Part]) -> List<Group> {
 }
 
 pub fn all_pins(parts: [Part]) -> List<PinRef> {
+  claim every ref: PinRef { result.has(ref) == is_pin(ref, parts) }
+  claim has_no_repeats(result)
+
   var refs = List<PinRef>()
   for part in 0..parts.size {
-    for pin in 0..parts[part].pins.size { refs.push(PinRef { part, pin }) }
+    invariant every ref: PinRef { refs.has(ref) == (ref.part < part and is_pin(ref, parts)) }
+    invariant has_no_repeats(refs)
+
+    for pin in 0..parts[part].pins.size {
+      invariant every ref: PinRef {
+        refs.has(ref)
+          == (ref.part < part and is_pin(ref, parts) or ref.part == part and ref.pin < pin)
+      }
+
+      invariant has_no_repeats(refs)
+
+      refs.push(PinRef { part, pin })
+    }
   }
 
   refs
