@@ -1,5 +1,8 @@
-import test_tabs { css, wait }
-import ./page_helpers { figures, open_crossed, point_at, threads }
+import test_tabs { BrowserTab, css, wait }
+import ./page_helpers { figures, open_crossed, open_with, point_at, threads }
+import ./rules/fixtures { crossed_design }
+import ./rules/part { Pin }
+import ./rules/pose { Pose, Side, Turn }
 
 with test_tabs
 
@@ -7,6 +10,30 @@ test "threads join the pins, and the figures add them up" {
   tab = open_crossed()
   expect threads(tab) == ["350 500 650 900", "650 500 350 900", "650 500 2650 500"]
   expect figures(tab) == "35.0 | 30.0 mm | 1 | 0"
+}
+
+// Where the browser really draws the middle of something, in hundredths of a millimeter.
+fn drawn_center(tab: BrowserTab, target: Str) -> Text {
+  (board, box) = (tab.bounding_box(css(".dots")), tab.bounding_box(css(target)))
+  x = (box.x + box.width / 2.0 - board.x) / board.width * 4000.0
+  y = (board.y + board.height - box.y - box.height / 2.0) / board.height * 3000.0
+  "{x.to_fixed(0)} {y.to_fixed(0)}"
+}
+
+test "a thread ends on the pad that's drawn, whichever way its part lies" {
+  // Of R1's four pins, only the one at its top left connects, and it's in a group with J1.1.
+  var design = crossed_design()
+  design.remove_part(2)
+  design.parts[1].kind = :chip
+  design.parts[1].pins = [Pin { name: "1", group: "A" }] + List.filled(3, Pin { name: "NC" })
+  for side in Side.all {
+    for turn in Turn.all {
+      design.place(1, Pose { x: 2000, y: 1500, turn, side })
+      tab = open_with(design)
+      expect threads(tab) == ["350 500 {drawn_center(tab, ".kind-chip .pad:not(.unused)")}"]
+      tab.close()
+    }
+  }
 }
 
 test "threads follow a part while it's dragged, and it stays on the board" {
