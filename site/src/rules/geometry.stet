@@ -69,8 +69,7 @@ spec fn is_inside(point: Point, area: Area) -> Bool {
     and -area.height < 2 * (point.y - area.center.y) < area.height
 }
 
-// The claims about suggestions rest on `overlaps`, `is_within` and `enters_circle`, so this says
-// what each of them means, point by point.
+// What `overlaps`, `is_within` and `enters_circle` mean, point by point.
 pub proof fn tests_miss_no_point(
   area: Area,
   other: Area,

@@ -60,6 +60,7 @@ fn PinLayout.edge(self, index: Int) -> Edge {
 // Pins are spread evenly just inside the outline, and numbered counterclockwise as on a real chip.
 pub fn Part.pad(self, pin: Size) -> Pad {
   require pin < @pins.size
+  claim 2 * result.center.x.abs() < @width and 2 * result.center.y.abs() < @height
 
   per_edge = @pins.size.ceil_div(@layout.edge_count)
   edge = @layout.edge(pin / per_edge)

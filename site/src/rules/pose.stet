@@ -9,6 +9,14 @@ pub table Turn   | degrees: Int {
   three_quarters | 270
 }
 
+pub spec fn cosine(turn: Turn) -> Int {
+  if turn.degrees == 0 { 1 } else if turn.degrees == 180 { -1 } else { 0 }
+}
+
+pub spec fn sine(turn: Turn) -> Int {
+  if turn.degrees == 90 { 1 } else if turn.degrees == 270 { -1 } else { 0 }
+}
+
 pub type Side = top | bottom
 
 // `x` and `y` are the part's center, from the board's bottom left corner.
@@ -27,6 +35,10 @@ pub fn Pose.flipped(self) -> Pose {
 // Where a point that's `offset` from the part's center lands on the board. A part on the bottom is
 // seen through the board, so its left and right change places before it's turned.
 pub fn Pose.place(self, offset: Point) -> Point {
+  spec mirror = if @side == :bottom { -1 } else { 1 }
+  claim result.x == @x + mirror * offset.x * cosine(@turn) - offset.y * sine(@turn)
+  claim result.y == @y + mirror * offset.x * sine(@turn) + offset.y * cosine(@turn)
+
   (x, y) = (if @side == :top { offset.x } else { -offset.x }, offset.y)
   match @turn {
     :upright => Point { x: @x + x, y: @y + y }

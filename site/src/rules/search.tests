@@ -18,6 +18,14 @@ test "the check refuses each thing that the brief forbids, and allows the other 
     (2, Pose { x: 3001, y: 2500, side: :bottom }, false),
     (2, Pose { x: 3000, y: 2500 }, true),
     (2, Pose { x: 3900, y: 500 }, false),
+
+    // On end, R2 is 2 mm wide and 4 mm high.
+    (2, Pose { x: 3900, y: 500, turn: :quarter }, true),
+    (2, Pose { x: 2800, y: 199, turn: :three_quarters }, false),
+    (2, Pose { x: 800, y: 900, turn: :quarter }, true),
+    (2, Pose { x: 500, y: 1199, turn: :quarter }, false),
+    (2, Pose { x: 3100, y: 2500, turn: :three_quarters }, true),
+    (2, Pose { x: 3500, y: 2001, turn: :three_quarters }, false),
   ] {
     proposal = Proposal { tactic: :move, steps: [Step { part, pose }] }
     expect (Suggestion.checked(design, proposal, Gain {}) is not none) == is_allowed

@@ -1,6 +1,7 @@
 // Suggestions, and the check that decides which are allowed. The search may propose anything, but
 // only this file can make a Suggestion or carry one out.
 import ./design { Design }
+import ./outline { are_apart, is_clear_of, is_on_board, outline_of }
 import ./pose { Pose }
 import ./problems { area_of }
 
@@ -35,14 +36,14 @@ pub type Suggestion {
 
 // What the brief asks of each part that a suggestion moves.
 spec fn is_welcome(design: Design, poses: [Pose], part: Size) -> Bool {
-  area = design.parts[part].area(poses[part])
+  outline = outline_of(design.parts[part], poses[part])
   not design.parts[part].is_pinned
-    and area.is_within(design.board.width, design.board.height)
-    and (every screw in design.board.screws { not screw.is_blocked_by(area) })
+    and is_on_board(outline, design.board)
+    and (every screw in design.board.screws { is_clear_of(outline, screw) })
     and every other in 0..poses.size {
       other == part
         or poses[other].side != poses[part].side
-        or not area.overlaps(design.parts[other].area(poses[other]))
+        or are_apart(outline, outline_of(design.parts[other], poses[other]))
     }
 }
 
@@ -56,7 +57,10 @@ spec fn has_no_overlaps(design: Design) -> Bool {
   every a in 0..design.poses.size {
     every b in 0..a {
       design.poses[a].side != design.poses[b].side
-        or not design.parts[a].area(design.poses[a]).overlaps(design.parts[b].area(design.poses[b]))
+        or are_apart(
+          outline_of(design.parts[a], design.poses[a]),
+          outline_of(design.parts[b], design.poses[b]),
+        )
     }
   }
 }
