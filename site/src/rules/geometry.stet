@@ -39,12 +39,23 @@ pub fn Area.is_within(self, width: Length, height: Length) -> Bool {
   @width <= 2 * @center.x <= 2 * width - @width and @height <= 2 * @center.y <= 2 * height - @height
 }
 
-// The shortest way from one's edge to the other's. It's rounded up, so that a gap that's over a
-// limit is never reported as within it.
-pub fn Area.gap_to(self, other: Area) -> Int {
+// The square of twice the shortest way from one's edge to the other's, which is a whole number.
+pub fn Area.squared_gap_to(self, other: Area) -> Int {
   across = max(0, 2 * (@center.x - other.center.x).abs() - @width - other.width)
   up = max(0, 2 * (@center.y - other.center.y).abs() - @height - other.height)
-  (F64(across * across + up * up).sqrt() / 2.0).ceil().to_int() else panic("a gap is finite")
+  across * across + up * up
+}
+
+// That way's length. It's rounded up, so that a gap that's over a limit is never reported as within
+// it.
+pub fn Area.gap_to(self, other: Area) -> Int {
+  claim result >= 0
+  claim every limit: Length {
+    (result <= limit) == (@squared_gap_to(other) <= 4 * limit * limit)
+  }
+
+  squared = @squared_gap_to(other)
+  if squared == 0 { 0 } else { (squared - 1).isqrt() / 2 + 1 }
 }
 
 // 1 if the point is to the left of the line, -1 if it's to the right, and 0 if it's on it.

@@ -1,6 +1,6 @@
-// What it means for a part to be on the board, to overlap or to enter a screw's circle. The claims
-// about suggestions and problems use these words, so they must call none of the code that they
-// judge, such as `Part.area` or `Screw.is_blocked_by`.
+// What it means for a part to be on the board, to overlap, to enter a screw's circle or to be near
+// another. The claims about suggestions and problems use these words, so they must call none of the
+// code that they judge, such as `Part.area` or `Screw.is_blocked_by`.
 import ./board { Board, Screw }
 import ./geometry { Point }
 import ./part { Part }
@@ -39,6 +39,13 @@ pub spec fn is_clear_of(outline: Outline, screw: Screw) -> Bool {
   across = max(0, max(outline.left - 2 * screw.x, 2 * screw.x - outline.right))
   up = max(0, max(outline.bottom - 2 * screw.y, 2 * screw.y - outline.top))
   across * across + up * up >= screw.clear_diameter * screw.clear_diameter
+}
+
+// The square of the shortest way between the two.
+pub spec fn squared_gap(one: Outline, other: Outline) -> Int {
+  across = max(0, max(one.left - other.right, other.left - one.right))
+  up = max(0, max(one.bottom - other.top, other.bottom - one.top))
+  across * across + up * up
 }
 
 spec fn encloses(outline: Outline, point: Point) -> Bool {

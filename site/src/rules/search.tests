@@ -32,6 +32,25 @@ test "the check refuses each thing that the brief forbids, and allows the other 
   }
 }
 
+test "the check lets a close pair reach its limit, and one that's past it go no further" {
+  // R2's left edge is 19 mm from J1's right edge.
+  for (max_gap, pose, is_allowed) in [
+    (2000, Pose { x: 2900, y: 500 }, true),
+    (2000, Pose { x: 2901, y: 500 }, false),
+    (2000, Pose { x: 2900, y: 701 }, false),
+    (2000, Pose { x: 2901, y: 500, side: :bottom }, false),
+    (1900, Pose { x: 2800, y: 500, turn: :quarter }, false),
+    (300, Pose { x: 2799, y: 500 }, true),
+    (300, Pose { x: 2800, y: 700 }, true),
+    (300, Pose { x: 2800, y: 701 }, false),
+  ] {
+    var design = crossed_design()
+    design.keep_close(0, 2, max_gap)
+    proposal = Proposal { tactic: :move, steps: [Step { part: 2, pose }] }
+    expect (Suggestion.checked(design, proposal, Gain {}) is not none) == is_allowed
+  }
+}
+
 test "on scrambled boards, suggestions add no problem and save what they say" {
   set_time_limit(120s)
   var rng = random.new(each(1, 2, 3)), design = examples.weather_badge(), count = 0

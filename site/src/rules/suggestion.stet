@@ -1,9 +1,9 @@
 // Suggestions, and the check that decides which are allowed. The search may propose anything, but
 // only this file can make a Suggestion or carry one out.
-import ./design { Design }
+import ./design { ClosePair, Design }
 import ./outline { are_apart, is_clear_of, is_on_board, outline_of }
 import ./pose { Pose }
-import ./problems { area_of }
+import ./problems { Problem, area_of, has_problem, squared_gap_of }
 
 pub table Tactic | label: Str {
   turn           | "Turns"
@@ -47,10 +47,18 @@ spec fn is_welcome(design: Design, poses: [Pose], part: Size) -> Bool {
     }
 }
 
+// The pair ends up within its limit, or if it was past that already, no further apart.
+spec fn is_respected(design: Design, poses: [Pose], pair: ClosePair) -> Bool {
+  squared_gap_of(design, poses, pair)
+    <= max(4 * pair.max_gap * pair.max_gap, squared_gap_of(design, design.poses, pair))
+}
+
 spec fn is_safe_change(design: Design, poses: [Pose]) -> Bool {
-  poses.size == design.poses.size and every part in 0..poses.size {
-    poses[part] == design.poses[part] or is_welcome(design, poses, part)
-  }
+  poses.size == design.poses.size
+    and (every part in 0..poses.size {
+      poses[part] == design.poses[part] or is_welcome(design, poses, part)
+    })
+    and every pair in design.close_pairs { is_respected(design, poses, pair) }
 }
 
 spec fn has_no_overlaps(design: Design) -> Bool {
@@ -82,6 +90,13 @@ pub fn Suggestion.apply(self, edit design: Design) {
 
   claim if has_no_overlaps(old design) { has_no_overlaps(design) }
 
+  // Checks never has anything new to report, such as a close pair that's too far apart.
+  claim every problem: Problem {
+    if has_problem(design, design.poses, problem) {
+      has_problem(old design, old design.poses, problem)
+    }
+  }
+
   if @poses.size == design.poses.size and allows(design, @poses) { design.poses = @poses }
 }
 
@@ -92,6 +107,18 @@ fn allows(design: Design, poses: [Pose]) -> Bool {
     and poses.size.all_below(
       part => poses[part] == design.poses[part] or may_go(design, poses, part)
     )
+    and design.close_pairs.all(pair => respects(design, poses, pair))
+}
+
+fn respects(design: Design, poses: [Pose], pair: ClosePair) -> Bool {
+  require pair.first < pair.second < poses.size and poses.size == design.parts.size
+  claim result == is_respected(design, poses, pair)
+
+  (first, second) = (pair.first, pair.second)
+  before =
+    area_of(design, design.poses, first).squared_gap_to(area_of(design, design.poses, second))
+  after = area_of(design, poses, first).squared_gap_to(area_of(design, poses, second))
+  after <= max(4 * pair.max_gap * pair.max_gap, before)
 }
 
 fn may_go(design: Design, poses: [Pose], part: Size) -> Bool {
