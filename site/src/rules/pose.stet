@@ -24,6 +24,9 @@ pub data Pose { x: Length, y: Length, turn: Turn = :upright, side: Side = :top }
 
 pub fn Pose.center(self) -> Point { Point { x: @x, y: @y } }
 
+// Whether it's at the same spot and on the same side, however it's turned.
+pub fn Pose.is_at(self, other: Pose) -> Bool { other == Pose { ..self, turn: other.turn } }
+
 pub fn Pose.turned(self, quarters: Int) -> Pose {
   Pose { ..self, turn: Turn.all[(Int(@turn) + quarters).floor_mod(4)] }
 }

@@ -4,7 +4,8 @@ import ./design { ClosePair, Design }
 import ./geometry { Area, Point, distance, squared_distance }
 import ./pose { Pose, Turn }
 import ./problems { area_of, gap_of, problems_of }
-import ./suggestion { Gain, Proposal, Step, Suggestion, Tactic }
+import ./proposal { Proposal, Step, Tactic }
+import ./suggestion { Gain, Suggestion }
 import ./wiring { Circuit, Effort }
 
 const shortlist_size = 12

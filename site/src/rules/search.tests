@@ -8,8 +8,13 @@ test "a part that faces the wrong way is turned round" {
   expect found[0].gain == Gain { effort: 700 }
 }
 
+// A move keeps a part on its side, so this starts it on the side where it's to end up.
+fn checked_move(take design: Design, part: Size, pose: Pose) -> Suggestion? {
+  design.poses[part].side = pose.side
+  Suggestion.checked(design, Proposal { tactic: :move, steps: [Step { part, pose }] }, Gain {})
+}
+
 test "the check refuses each thing that the brief forbids, and allows the other side" {
-  design = crossed_design()
   for (part, pose, is_allowed) in [
     (0, Pose { x: 1500, y: 1500 }, false),
     (2, Pose { x: 899, y: 900 }, false),
@@ -27,8 +32,7 @@ test "the check refuses each thing that the brief forbids, and allows the other 
     (2, Pose { x: 3100, y: 2500, turn: :three_quarters }, true),
     (2, Pose { x: 3500, y: 2001, turn: :three_quarters }, false),
   ] {
-    proposal = Proposal { tactic: :move, steps: [Step { part, pose }] }
-    expect (Suggestion.checked(design, proposal, Gain {}) is not none) == is_allowed
+    expect (checked_move(crossed_design(), part, pose) is not none) == is_allowed
   }
 }
 
@@ -46,8 +50,19 @@ test "the check lets a close pair reach its limit, and one that's past it go no 
   ] {
     var design = crossed_design()
     design.keep_close(0, 2, max_gap)
-    proposal = Proposal { tactic: :move, steps: [Step { part: 2, pose }] }
-    expect (Suggestion.checked(design, proposal, Gain {}) is not none) == is_allowed
+    expect (checked_move(design, 2, pose) is not none) == is_allowed
+  }
+}
+
+test "a suggestion does nothing once another part has moved, or its own has been pinned" {
+  suggestion = Search(crossed_design()).suggest(1, [:turn])[0]
+  var moved = crossed_design(), pinned = crossed_design()
+  moved.place(2, Pose { x: 2000, y: 500 })
+  pinned.parts[1].is_pinned = true
+  for design in [moved, pinned] {
+    var after = copy design
+    suggestion.apply(edit after)
+    expect after == design
   }
 }
 

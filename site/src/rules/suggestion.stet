@@ -4,35 +4,24 @@ import ./design { ClosePair, Design }
 import ./outline { are_apart, is_clear_of, is_on_board, outline_of }
 import ./pose { Pose }
 import ./problems { Problem, area_of, has_problem, squared_gap_of }
-
-pub table Tactic | label: Str {
-  turn           | "Turns"
-  swap           | "Swaps"
-  move           | "Moves"
-  flip           | "Flips"
-}
-
-pub data Step { part: Size, pose: Pose }
-
-// A swap has two steps, and the other tactics have one.
-pub data Proposal { tactic: Tactic, steps: List<Step> }
-
-pub fn Proposal.applied_to(self, poses: [Pose]) -> List<Pose> {
-  var after: List<Pose> = poses
-  for step in @steps { after[step.part] = step.pose }
-  after
-}
+import ./proposal { Proposal, Summary, is_as_named, leads_to, tells_all }
 
 // How many problems go, how much nearer close pairs come to their limits, and the effort that's
 // saved. They're compared in that order.
 pub data Gain { problems: Int = 0, closeness: Int = 0, effort: Int = 0 }
 pub Gain is Ordered
 
+// It takes the parts from `before` to `poses`.
 pub type Suggestion {
   pub readonly proposal: Proposal,
+  pub readonly summary: Summary,
+  pub readonly before: List<Pose>,
   pub readonly poses: List<Pose>,
   pub readonly gain: Gain,
 }
+  // The preview and the headline both give that very change.
+  claim leads_to(@proposal, @before, @poses)
+  claim tells_all(@summary, @before, @poses)
 
 // What the brief asks of each part that a suggestion moves.
 spec fn is_welcome(design: Design, poses: [Pose], part: Size) -> Bool {
@@ -75,15 +64,33 @@ spec fn has_no_overlaps(design: Design) -> Bool {
 
 pub fn Suggestion.checked(design: Design, proposal: Proposal, gain: Gain) -> Suggestion? {
   claim if result is some(suggestion) { is_safe_change(design, suggestion.poses) }
+  claim if result is some(suggestion) {
+    suggestion.proposal == proposal
+      and suggestion.before == design.poses
+      and suggestion.gain == gain
+  }
 
+  claim if result is none and is_as_named(proposal, design.poses) {
+    not is_safe_change(design, proposal.applied_to(design.poses))
+  }
+
+  summary = try proposal.summary(design.poses)
   poses = proposal.applied_to(design.poses)
-  if allows(design, poses) { Suggestion { proposal, poses, gain } } else { none }
+  if not allows(design, poses) { return none }
+  Suggestion { proposal, summary, before: design.poses, poses, gain }
 }
 
-// It's checked again, since the design may have changed since the suggestion was made.
+// It's checked again, since the design may have changed since the suggestion was made. If any part
+// has moved, it does nothing, since it would put that part back without saying so.
 pub fn Suggestion.apply(self, edit design: Design) {
   claim identical(design, Design { ..old design, poses: design.poses })
-  claim design.poses == if is_safe_change(old design, @poses) { @poses } else { old design.poses }
+  claim design.poses
+    == if old design.poses == @before and is_safe_change(old design, @poses) {
+      @poses
+    } else {
+      old design.poses
+    }
+
   claim every part in 0..design.parts.size {
     if design.parts[part].is_pinned { design.poses[part] == (old design).poses[part] }
   }
@@ -97,7 +104,7 @@ pub fn Suggestion.apply(self, edit design: Design) {
     }
   }
 
-  if @poses.size == design.poses.size and allows(design, @poses) { design.poses = @poses }
+  if design.poses == @before and allows(design, @poses) { design.poses = @poses }
 }
 
 fn allows(design: Design, poses: [Pose]) -> Bool {

@@ -1,8 +1,9 @@
 // Keeps the suggestions up to date, and carries them out.
 import widgets/toasts
 import ../rules/design { Design }
+import ../rules/proposal { Tactic }
 import ../rules/search { Search }
-import ../rules/suggestion { Suggestion, Tactic }
+import ../rules/suggestion { Suggestion }
 import ./motion
 import ./project
 

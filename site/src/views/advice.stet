@@ -1,9 +1,10 @@
 // The suggestions and the problems.
 import icons { Icon }
-import ../rules/design { Design }
 import ../rules/geometry { distance }
 import ../rules/millimeters
-import ../rules/suggestion { Gain, Proposal, Step, Suggestion, Tactic }
+import ../rules/part { Part }
+import ../rules/proposal { Summary, Tactic }
+import ../rules/suggestion { Gain, Suggestion }
 import ../state/advisor
 import ../state/project
 
@@ -68,7 +69,7 @@ view Card(index: Size, suggestion: Suggestion) {
       :flip => <Icon name={icons.layers}/>
     }
     <span class="words">
-      <strong>{headline(suggestion.proposal, project.design)}</strong>
+      <strong>{headline(suggestion.summary, project.parts)}</strong>
       <small>{benefit(suggestion.gain)}</small>
     </span>
     <span class="saving" class.good={@saving > 0}>
@@ -77,23 +78,20 @@ view Card(index: Size, suggestion: Suggestion) {
   </button>
 }
 
-fn headline(proposal: Proposal, design: Design) -> Text {
-  first = proposal.steps[0]
-  name = design.parts[first.part].name
-  turning = if proposal.steps.any(step => quarters(step, design) != 0) { ", and turn" } else { "" }
-  match proposal.tactic {
-    :turn => "Turn {name} {["", "left", "around", "right"][quarters(first, design)]}"
-    :swap => "Swap {name} with {design.parts[proposal.steps[1].part].name}{turning}"
-    :flip => "Flip {name} to the {first.pose.side.name}{turning}"
-    :move => {
-      travel = distance(first.pose.center(), design.poses[first.part].center())
-      "Move {name} {millimeters.rounded(travel)} mm{turning}"
+fn headline(summary: Summary, parts: [Part]) -> Text {
+  match summary {
+    :turn(part, direction) => "Turn {parts[part].name} {direction.name}"
+    :swap(one, other, turns) => "Swap {parts[one].name} with {parts[other].name}{and_turn(turns)}"
+    :flip(part, side, turns) => "Flip {parts[part].name} to the {side.name}{and_turn(turns)}"
+    :move(part, way, turns) => {
+      travel = millimeters.rounded(distance(way.from, way.to))
+      "Move {parts[part].name} {travel} mm{and_turn(turns)}"
     }
   }
 }
 
-fn quarters(step: Step, design: Design) -> Int {
-  (Int(step.pose.turn) - Int(design.poses[step.part].turn)).floor_mod(4)
+fn and_turn(turns: Bool) -> Str {
+  if turns { ", and turn" } else { "" }
 }
 
 fn benefit(gain: Gain) -> Text {
