@@ -1,5 +1,9 @@
-import test_tabs { css, open_tab, wait }
-import ./page_helpers { figures, open_crossed, point_at, threads }
+import test_tabs { BrowserTab, css, open_tab, wait }
+import ./page_helpers { figures, open_crossed, open_with, point_at, stored_design, threads }
+import ./rules/design { Design }
+import ./rules/fixtures { crossed_design }
+import ./rules/pose { Pose }
+import ./rules/proposal { Tactic }
 
 with test_tabs
 
@@ -16,6 +20,84 @@ test "a suggestion is previewed, and saves what it says" {
   expect threads(tab) == ["350 500 350 900", "650 500 650 900", "650 500 2650 500"]
   expect figures(tab) == "28.0 | 28.0 mm | 0 | 0"
   expect tab.count(css(".ghost-part")) == 0
+}
+
+fn arranged(r1: Pose, r2: Pose = Pose { x: 2800, y: 500 }) -> Design {
+  var design = crossed_design()
+  design.place(1, r1)
+  design.place(2, r2)
+  design
+}
+
+fn transforms(tab: BrowserTab, parent: Str) -> List<Text> {
+  List.filled_by(tab.count(css(parent)), i => {
+    tab.attribute(css(":nth-child({i + 1} of {parent}) > .footprint"), "transform") else "?"
+  })
+}
+
+// Takes the tactic's best suggestion, and returns what its card said. The parts have to end up as
+// in `after`, and each that moved has to be drawn just as its preview was.
+fn take_best(tactic: Tactic, before: Design, after: Design) -> Text {
+  tab = open_with(before)
+  for other in Tactic.all {
+    if tab.is_checked(other.label) != (other == tactic) { tab.click(other.label) }
+  }
+
+  wait(1s)
+  (card, drawn) = (css(".suggestion:first-child"), transforms(tab, ".part"))
+  words = tab.texts(card)[0]
+  tab.hover(card)
+  previewed = transforms(tab, ".ghost-part")
+  expect stored_design(tab) == before
+  tab.click(card)
+  wait(1s)
+  expect stored_design(tab) == after
+  var changed = List<Text>()
+  for i, transform in transforms(tab, ".part") {
+    if transform != drawn[i] { changed.push(transform) }
+  }
+
+  expect changed == previewed
+  tab.close()
+  words
+}
+
+test "a turn to the left or the right goes the way that it says" {
+  // The effort is 32.3 at best, 33.4 a quarter short of that, and 39.6 a quarter past it.
+  best = Pose { x: 1500, y: 900, turn: :half }
+  expect take_best(:turn, arranged(Pose { ..best, turn: :quarter }), arranged(best))
+    == "Turn R1 left Easier to wire −1.1"
+  expect take_best(:turn, arranged(Pose { ..best, turn: :three_quarters }), arranged(best))
+    == "Turn R1 right Easier to wire −7.3"
+}
+
+test "a flip names the side that the part goes to, and says if it turns too" {
+  on_bottom = arranged(Pose { x: 500, y: 900, side: :bottom })
+  expect take_best(:flip, crossed_design(), on_bottom)
+    == "Flip R1 to the bottom Easier to wire −1.0"
+  expect take_best(:flip, on_bottom, arranged(Pose { x: 500, y: 900, turn: :half }))
+    == "Flip R1 to the top, and turn Easier to wire −6.0"
+}
+
+test "a swap exchanges two parts' places, sides included, and says if either turns too" {
+  // The efforts go from 61 to 28, from 60 to 28, and from 67 to 31.
+  (near, far) = (Pose { x: 500, y: 900 }, Pose { x: 2800, y: 500 })
+  after = arranged(near.turned(2), r2: far)
+  expect take_best(:swap, arranged(far.turned(2), r2: near), after)
+    == "Swap R1 with R2 Easier to wire −33.0"
+  expect take_best(:swap, arranged(far.turned(2), r2: near.turned(2)), after)
+    == "Swap R1 with R2, and turn Easier to wire −32.0"
+  expect take_best(
+    :swap,
+    arranged(far.flipped(), r2: near),
+    arranged(near.turned(2), r2: far.flipped().turned(2)),
+  ) == "Swap R1 with R2, and turn Easier to wire −36.0"
+}
+
+test "a move says how far it goes" {
+  r1 = Pose { x: 500, y: 900, turn: :half }
+  expect take_best(:move, arranged(r1), arranged(r1, r2: Pose { x: 1050, y: 750 }))
+    == "Move R2 17.7 mm Easier to wire −17.5"
 }
 
 test "a part dragged onto another or onto a screw is reported" {

@@ -12,6 +12,10 @@ pub fn open_with(design: Design) -> BrowserTab {
 
 pub fn open_crossed() -> BrowserTab { open_with(crossed_design()) }
 
+pub fn stored_design(tab: BrowserTab) -> Design {
+  json.try_decode<Design>(tab.stored(:local, "design") else "") else panic("a design is stored")
+}
+
 // The effort, the length, the crossings and the vias.
 pub fn figures(tab: BrowserTab) -> Text { tab.texts(css(".figures dd"))[..4].join(" | ") }
 
