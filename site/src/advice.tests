@@ -138,28 +138,3 @@ test "untangling can be stopped, and is undone in one step" {
   tab.click("Undo")
   expect figures(tab) == before
 }
-
-test "kept arrangements are ranked with problems last, and follow later edits" {
-  tab = open_crossed()
-  tab.click("Keep this one")
-  expect tab.is_disabled("Keep this one")
-  tab.click("Select R2")
-  for x in ["18", "8"] {
-    tab.type("X", x)
-    tab.press("enter")
-    tab.click("Keep this one")
-  }
-
-  expect tab.texts(css(".kept .words > span")) == ["Try 2 Best", "Try 1", "Try 3"]
-  expect tab.texts(css(".kept small")) == [
-    "Effort 25.0, 1 crossing",
-    "Effort 35.0, 1 crossing",
-    "Effort 15.0, 1 crossing",
-    "1 problem",
-  ]
-  tab.click("Forget Try 3")
-  tab.click("Remove R1")
-  expect tab.texts(css(".kept small")) == ["Effort 10.0, 0 crossings", "Effort 20.0, 0 crossings"]
-  tab.click("Go back to Try 1")
-  expect threads(tab) == ["650 500 2650 500"]
-}

@@ -13,8 +13,29 @@ pub data Standing {
   problem_count: Int,
 }
 
+// A part that's pinned now stays where it is, and every other goes where it was.
+spec fn is_way_back(design: Design, kept: [Pose], poses: [Pose]) -> Bool {
+  poses.size == design.parts.size and kept.size == poses.size and every i, part in design.parts {
+    poses[i] == if part.is_pinned { design.poses[i] } else { kept[i] }
+  }
+}
+
 // The best comes first. One with fewer problems beats one that only has shorter threads.
 pub fn rank_kept(design: Design) -> List<Standing> {
+  claim is_permutation(result.map(it => it.name), design.kept.map(it => it.name))
+  claim every standing in result {
+    any kept in design.kept {
+      standing.name == kept.name and is_way_back(design, kept.poses, standing.poses)
+    }
+  }
+
+  claim every i in 1..result.size {
+    (better, worse) = (result[i - 1], result[i])
+    better.problem_count < worse.problem_count
+      or (better.problem_count == worse.problem_count
+        and better.effort.total() <= worse.effort.total())
+  }
+
   circuit = Circuit(design.parts)
   standings = design.kept.map(kept => {
     poses = with_pinned_parts_in_place(design, kept.poses)
@@ -47,5 +68,9 @@ pub fn keep_arrangement(edit design: Design) {
 }
 
 pub fn restore(edit design: Design, standing: Standing) {
+  require standing.poses.size == design.parts.size
+  claim identical(design, Design { ..old design, poses: design.poses })
+  claim is_way_back(old design, standing.poses, design.poses)
+
   for part, pose in standing.poses { design.place(part, pose) }
 }
