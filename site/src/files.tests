@@ -1,5 +1,8 @@
-import test_tabs { css }
-import ./page_helpers { figures, open_crossed }
+import json
+import test_tabs { BrowserTab, css }
+import ./page_helpers { figures, open_crossed, open_with, stored_design }
+import ./rules/design { Arrangement, ClosePair, Design }
+import ./rules/fixtures { crossed_design }
 
 with test_tabs
 
@@ -29,4 +32,40 @@ test "a design that's saved can be opened after starting over, and other files a
   tab.drop_files(css(".stage"), ["mine.json"])
   tab.click("Replace")
   expect figures(tab) == "35.0 | 30.0 mm | 1 | 0"
+}
+
+// A design can come from a file, or from the browser's storage.
+fn open_from(is_file: Bool, design: Design) -> BrowserTab {
+  if not is_file { return open_with(design) }
+  tab = open_crossed()
+  tab.add_file("edited.json", "application/json", json.encode(design).bytes)
+  tab.drop_files(css(".stage"), ["edited.json"])
+  tab.click("Replace")
+  tab
+}
+
+test "two arrangements of one name are told apart, so that Forget takes only one" {
+  var design = crossed_design()
+  design.kept.push(Arrangement { name: "Neat", poses: design.poses })
+  design.place(1, design.poses[1].turned(2))
+  design.kept.push(Arrangement { name: "Neat", poses: design.poses })
+  tab = open_from(each(true, false), design)
+  expect tab.texts(css(".kept strong")) == ["Neat copy 1", "Neat"]
+  tab.click("Forget Neat")
+  expect stored_design(tab).kept == [Arrangement { name: "Neat copy 1", poses: design.poses }]
+}
+
+test "a close pair that's listed twice becomes one, with the tighter limit" {
+  var design = crossed_design()
+  for max_gap in [2500, 1000] {
+    design.close_pairs.push(ClosePair { first: 0, second: 2, max_gap })
+  }
+
+  tab = open_from(each(true, false), design)
+  tab.click("Pairs")
+  expect tab.texts(css(".rows small")) == ["19 mm apart, of 10 allowed"]
+  tab.click("Edit J1 and R2")
+  tab.type("Largest gap (mm)", "20")
+  tab.click("Save")
+  expect tab.count(css(".problem")) == 0
 }

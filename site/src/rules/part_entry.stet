@@ -53,6 +53,8 @@ pub fn read_name(typed: Str, taken: [Text]) -> Text fails Mistake {
 }
 
 pub fn unused_name(prefix: Str, taken: [Text]) -> Text {
+  claim not taken.has(result)
+
   var number = 1
   while taken.any(name => name.equals_no_case_ascii("{prefix}{number}")) { number += 1 }
   "{prefix}{number}"

@@ -60,7 +60,19 @@ fn with_pinned_parts_in_place(design: Design, poses: [Pose]) -> List<Pose> {
   })
 }
 
+pub spec fn has_distinct_names(kept: [Arrangement]) -> Bool {
+  every later in 0..kept.size {
+    every earlier in 0..later { kept[earlier].name != kept[later].name }
+  }
+}
+
 pub fn keep_arrangement(edit design: Design) {
+  claim identical(design, Design { ..old design, kept: design.kept })
+  claim design.kept.size > 0
+    and design.kept.last()?.poses == design.poses
+    and design.kept[..design.kept.size - 1] == old design.kept
+  claim if has_distinct_names(old design.kept) { has_distinct_names(design.kept) }
+
   name = unused_name("Try ", design.kept.map(it => it.name))
 
   // allow(slow-guard): This runs once for each edit.

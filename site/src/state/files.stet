@@ -4,6 +4,7 @@ import json
 import widgets/dialog
 import widgets/toasts
 import ../rules/design { Design }
+import ../rules/design_file { read_design }
 import ../rules/placements { placements_of, to_csv }
 import ./hand
 import ./project
@@ -23,7 +24,7 @@ pub action open_design(file: File) {
   queue if running
 
   text = await Files.read_text(file)
-  if text is some(saved) and json.try_decode<Design>(saved) is some(design) {
+  if text is some(saved) and read_design(saved) is some(design) {
     replace_design(design)
   } else {
     toasts.show("That file isn't a design that was saved here.", kind: :error)

@@ -3,12 +3,19 @@ import storage
 import extra/undo
 import ../rules/congestion { contested_squares }
 import ../rules/design { Design }
+import ../rules/design_file { read_design }
 import ../rules/examples
 import ../rules/problems { problems_of }
 import ../rules/wiring { Circuit, Effort }
 import ./dialogs
 
-live store = storage.slot("design", examples.weather_badge(), on.outside_change: start_afresh())
+live store = storage.slot(
+  "design",
+  examples.weather_badge(),
+  from_text: read_design,
+  on.outside_change: start_afresh(),
+)
+
 var history = undo.History<Design>.new(max_steps: 200)
 
 // A gesture such as a drag works on this copy, and is saved as a single step when it ends.
