@@ -11,6 +11,9 @@ pub data Mistake { message: Text }
 // Reads a count such as "8", or names such as "VCC GND OUT". A pin that was there `before` keeps
 // its group, even if it has been renamed where it stands.
 pub fn read_pins(typed: Str, before: [Pin]) -> List<Pin> fails Mistake {
+  // A file can give pins names that wouldn't be read back, such as "V IN".
+  if typed == write_pins(before) { return before }
+
   names = pin_names(typed)
   List.filled_by(names.size, i => {
     if before.first_where(pin => pin.name == names[i]) is some(same) { return same }

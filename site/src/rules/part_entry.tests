@@ -12,6 +12,14 @@ test "pins keep their groups when they're reordered, renamed or added to" {
   expect groups_after("") == ""
 }
 
+test "pins that a file named, and the form couldn't have, stay connected if they aren't retyped" {
+  pins: List<Pin> = [
+    Pin { name: "GND", group: "A" },
+    Pin { name: each("V IN", "GND", ""), group: "B" },
+  ]
+  expect read_pins(write_pins(pins), pins) == pins
+}
+
 expect read_pins(each("A A", "145", "-1"), []) fails Mistake { .. }
 expect read_pins(write_pins([Pin { name: "3" }]), []) == [Pin { name: "3" }]
 expect read_name(" r1 ", ["R1"]) fails Mistake { message: "The name r1 is taken." }
