@@ -49,6 +49,23 @@ test "threads follow a part while it's dragged, and it stays on the board" {
   expect figures(tab) == "45.0 | 40.0 mm | 1 | 0"
 }
 
+test "a part that's caught as it glides follows the pointer, but a mere click lets it go on" {
+  tab = open_crossed()
+  tab.click("Select R2")
+  tab.type("X", "12")
+  tab.press("enter")
+
+  // Undo sends it back to 28 mm, and it hasn't set off yet.
+  tab.click("Undo")
+  point_at(tab, 12.0, 5.0)
+  tab.pointer_down()
+  point_at(tab, 12.1, 5.1)
+  expect (tab.value("X"), tab.value("Y")) == ("28.00", "5.00")
+  point_at(tab, 15.0, 20.0)
+  tab.pointer_up()
+  expect (tab.value("X"), tab.value("Y")) == ("15.00", "20.00")
+}
+
 test "a pinned connector can't be dragged" {
   tab = open_crossed()
   point_at(tab, 5.0, 5.0)

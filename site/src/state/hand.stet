@@ -3,6 +3,7 @@ import widgets/toasts
 import ../rules/design { Design }
 import ../rules/geometry { Area, Point }
 import ../rules/pose { Pose }
+import ./motion
 import ./project
 
 // Dragged things snap to this grid, and an arrow key moves a part this far.
@@ -10,7 +11,15 @@ pub const grid = 50
 
 pub type Piece = part(Size) | screw(Size)
 
-data Grip { gesture: Int?, piece: Piece, pointer: Int, pressed_at: Point, center: Point }
+// A part that's caught as it glides is drawn short of its `center`, at `seen_at`.
+data Grip {
+  gesture: Int?,
+  piece: Piece,
+  pointer: Int,
+  pressed_at: Point,
+  center: Point,
+  seen_at: Point,
+}
 
 // A name still means the same part after an Undo or a removal, where an index might not.
 var selected_name: Text? = none
@@ -34,24 +43,25 @@ pub fn grab(piece: Piece, pointer: Int, pressed_at: Point) {
     :screw(screw) => project.design.board.screws[screw].center()
   }
 
+  seen_at = if piece is :part(part) { motion.poses[part].center() } else { center }
   if piece is :part(part) { select(project.parts[part].name) }
-  @grip = Grip { gesture: project.gesture, piece, pointer, pressed_at, center }
+  @grip = Grip { gesture: project.gesture, piece, pointer, pressed_at, center, seen_at }
 }
 
 pub fn drag(pointer: Int, to: Point) {
   held = copy (@grip else return)
   if held.pointer != pointer { return }
-  center = Point {
-    x: snap(held.center.x, to.x - held.pressed_at.x),
-    y: snap(held.center.y, to.y - held.pressed_at.y),
-  }
-
+  (across, up) = (to.x - held.pressed_at.x, to.y - held.pressed_at.y)
+  start = if is_tremor(across) and is_tremor(up) { held.center } else { held.seen_at }
+  center = Point { x: snap(start.x, across), y: snap(start.y, up) }
   project.continue_gesture(design => carry(edit design, held.piece, center))
 }
 
+fn is_tremor(travel: Int) -> Bool { travel.abs() < grid / 2 }
+
 // The tremor in a click mustn't pull a part onto the grid from a position that was typed.
 fn snap(start: Int, travel: Int) -> Int {
-  if travel.abs() < grid / 2 { start } else { (start + travel + grid / 2).round_down(grid) }
+  if is_tremor(travel) { start } else { (start + travel + grid / 2).round_down(grid) }
 }
 
 fn carry(edit design: Design, piece: Piece, center: Point) {

@@ -28,7 +28,8 @@ pub live design = @draft else @saved
 // Each gesture has a number, by which its owner can tell that another has taken over.
 pub live gesture: Int? = if @draft is none { none } else { @gestures_begun }
 
-pub live can_undo = @history.can_undo()
+// Undo ends a gesture first, so it can take back one that's under way.
+pub live can_undo = @history.can_undo() or @design != @saved
 pub live can_redo = @history.can_redo()
 
 pub live parts = @design.parts
