@@ -20,6 +20,23 @@ test "the export has every part's position and side, in the table and in the fil
     == ["J1,,5.00,5.00,0,top", "R1,,5.50,9.00,270,bottom", "R2,,28.00,5.00,0,top"]
 }
 
+test "a description reaches the table and the file as it was typed, under the right heading" {
+  tab = open_crossed()
+  tab.click("Edit R1")
+  tab.type("Description", `10 kΩ, 0.1" pitch`)
+  for step in ["Save", "Export", "Download CSV"] { tab.click(step) }
+  expect tab.texts(css("thead th"))
+    == ["Part", "Description", "X (mm)", "Y (mm)", "Rotation", "Side"]
+  expect tab.texts(css("tbody tr"))[1] == `R1 10 kΩ, 0.1" pitch 5.00 9.00 0 top`
+  expect tab.downloads()[0].text().split_text("\r\n").list() == [
+    "\u{feff}Designator,Description,X (mm),Y (mm),Rotation,Side",
+    "J1,,5.00,5.00,0,top",
+    `R1,"10 kΩ, 0.1"" pitch",5.00,9.00,0,top`,
+    "R2,,28.00,5.00,0,top",
+    "",
+  ]
+}
+
 test "a design that's saved can be opened after starting over, and other files are refused" {
   tab = open_crossed()
   tab.click("Save design")

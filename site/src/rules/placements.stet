@@ -20,6 +20,7 @@ pub fn placements_of(design: Design) -> List<Placement> {
   claim every i in 0..result.size {
     (row, pose) = (result[i], design.poses[i])
     row.name == design.parts[i].name
+      and row.description == design.parts[i].description
       and row.x.units == pose.x
       and row.y.units == pose.y
       and row.rotation == pose.turn.degrees
@@ -50,5 +51,8 @@ pub fn to_csv(placements: [Placement]) -> Text {
     writer.write_row(cells)
   }
 
-  writer.take_text()
+  // Without this mark, Excel garbles a description such as "10 µF". Other programs may take it for
+  // part of the first heading, so it's left out where it can be.
+  text = writer.take_text()
+  if text.bytes.all(byte => byte < 128) { text } else { "\u{feff}{text}" }
 }
