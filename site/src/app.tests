@@ -148,3 +148,16 @@ test "the squares that two groups share are shaded" {
   tab.click("Shade congestion")
   expect tab.count(css("rect.heat-2")) == 0
 }
+
+test "a large board is shaded in larger squares, and its key says so" {
+  var design = crossed_design()
+  design.board.resize(25_000, 3000)
+  tab = open_with(design)
+  expect tab.is_visible("groups in a 7.5 mm square")
+  squares = [1, 2].map(
+    n => ["x", "y", "width", "height"]
+      .map(name => tab.attribute(css("rect.heat-2:nth-child({n})"), name) else "?")
+      .join(" ")
+  )
+  expect squares == ["0 0 750 750", "0 750 750 750"] and tab.count(css("rect.heat-2")) == 2
+}

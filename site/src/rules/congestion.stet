@@ -7,7 +7,11 @@ import ./wiring { Thread }
 pub data Square { x: Int, y: Int, groups: Int }
 
 // 2.5 mm, or a multiple of that on a board that would have too many squares to draw.
-pub fn square_size(board: Board) -> Int { 250 * max(board.width, board.height).ceil_div(10_000) }
+pub fn square_size(board: Board) -> Int {
+  claim result % 250 == 0 and 40 * (result - 250) < max(board.width, board.height) <= 40 * result
+
+  250 * max(board.width, board.height).ceil_div(10_000)
+}
 
 // The squares that more than one group wants, on either side. Threads have to be in group order.
 pub fn contested_squares(board: Board, threads: [Thread]) -> List<Square> {
@@ -38,12 +42,16 @@ pub fn contested_squares(board: Board, threads: [Thread]) -> List<Square> {
   squares.filter(square => square.groups > 1)
 }
 
-// A line misses a square whose corners are all on one side of it.
+// A line cuts a square that has corners on both sides of it. The top and right edges belong to the
+// next squares, so of the four corners, only touching the bottom left one counts.
 fn cuts(line: Segment, square: Square, size: Int) -> Bool {
-  (right, top) = (square.x + size - 1, square.y + size - 1)
-  sides = line.side_of(square.x, square.y)
-    + line.side_of(right, square.y)
-    + line.side_of(square.x, top)
-    + line.side_of(right, top)
-  sides.abs() < 4
+  (right, top) = (square.x + size, square.y + size)
+  sides = [
+    line.side_of(square.x, square.y),
+    line.side_of(right, square.y),
+    line.side_of(square.x, top),
+    line.side_of(right, top),
+  ]
+
+  sides[0] == 0 or (sides.has(1) and sides.has(-1))
 }
