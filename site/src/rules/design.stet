@@ -43,6 +43,9 @@ pub fn Design.place(edit self, part: Size, pose: Pose) {
 
 // The name has to be new. Arrangements that were kept earlier get the part at the same pose.
 pub fn Design.add_part(edit self, part: Part, pose: Pose) {
+  claim @parts == old @parts + [part] and @poses == old @poses + [pose]
+  claim @board == old @board and @close_pairs == old @close_pairs
+
   kept = @kept.map(it => Arrangement { name: it.name, poses: it.poses + [pose] })
 
   // allow(slow-guard): This runs once for each edit.
@@ -56,6 +59,28 @@ pub fn Design.set_parts(edit self, parts: [Part]) {
 }
 
 pub fn Design.remove_part(edit self, part: Size) {
+  require part < @parts.size
+
+  // Every other part keeps its pins and its pose, both now and in each arrangement.
+  claim @parts.size == old @parts.size - 1 and @kept.size == old @kept.size
+  claim every i in 0..@parts.size {
+    was = place_before(i, part)
+    @parts[i] == (old @parts)[was]
+      and @poses[i] == (old @poses)[was]
+      and every k, arrangement in @kept { arrangement.poses[i] == (old @kept)[k].poses[was] }
+  }
+
+  // Their pairs are still between the same parts.
+  claim @close_pairs.size
+    == old @close_pairs.count(pair => pair.first != part and pair.second != part)
+  claim every pair in old @close_pairs {
+    pair.first == part or pair.second == part or any now in @close_pairs {
+      place_before(now.first, part) == pair.first
+        and place_before(now.second, part) == pair.second
+        and now.max_gap == pair.max_gap
+    }
+  }
+
   close_pairs = @close_pairs.filter(pair => pair.first != part and pair.second != part)
 
   // allow(slow-guard): This runs once for each edit.
@@ -66,6 +91,10 @@ pub fn Design.remove_part(edit self, part: Size) {
     close_pairs: close_pairs.map(pair => pair.renumbered_without(part)),
     kept: @kept.map(it => Arrangement { name: it.name, poses: without(it.poses, part) }),
   }
+}
+
+spec fn place_before(index: Int, removed: Int) -> Int {
+  if index < removed { index } else { index + 1 }
 }
 
 fn without<T: Copy + Owned>(items: [T], index: Size) -> List<T> {

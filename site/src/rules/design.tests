@@ -10,6 +10,15 @@ test "removing a part drops its pairs, and keeps the others' pairs and poses" {
   expect design.poses == crossed_design().poses[1..]
 }
 
+test "removing a part renumbers only those after it" {
+  for (removed, first, second) in [(1, 0, 2), (2, 0, 1)] {
+    var design = crossed_design()
+    design.keep_close(first, second, 100)
+    design.remove_part(removed)
+    expect design.close_pairs == [ClosePair { first: 0, second: 1, max_gap: 100 }]
+  }
+}
+
 test "a saved design is read back, unless its lists disagree" {
   saved = json.encode(crossed_design())
   expect json.try_decode<Design>(saved) == crossed_design()

@@ -93,6 +93,18 @@ pub fn PinRef.label(self, parts: [Part]) -> Text {
   "{parts[@part].name}.{parts[@part].pins[@pin].name}"
 }
 
+spec fn is_regrouped(
+  ref: PinRef,
+  before: [Part],
+  after: [Part],
+  replaced: Str,
+  name: Str,
+  members: [PinRef],
+) -> Bool {
+  (was, now) = (before[ref.part].pins[ref.pin].group, after[ref.part].pins[ref.pin].group)
+  if members.has(ref) { now == name } else if was == replaced { now is none } else { now == was }
+}
+
 // Makes exactly `members` the group `name`, in place of the group that's `replaced`. A pin that was
 // in another group leaves it.
 pub fn regrouped(
@@ -101,7 +113,25 @@ pub fn regrouped(
   name: Str,
   members: [PinRef],
 ) -> List<Part> {
-  for ref in all_pins(parts) {
+  claim result.size == (old parts).size
+  claim every ref: PinRef {
+    if is_pin(ref, old parts) {
+      is_pin(ref, result) and is_regrouped(ref, old parts, result, replaced, name, members)
+    }
+  }
+
+  refs = all_pins(parts)
+  for at, ref in refs {
+    invariant parts.size == (old parts).size
+    invariant every i in 0..parts.size { parts[i].pins.size == (old parts)[i].pins.size }
+    invariant every done in refs[..at] {
+      is_regrouped(done, old parts, parts, replaced, name, members)
+    }
+
+    invariant every left in refs[at..] {
+      parts[left.part].pins[left.pin] == (old parts)[left.part].pins[left.pin]
+    }
+
     edit pin = parts[ref.part].pins[ref.pin]
     if members.has(ref) { pin.group = "{name}" } else if pin.group == replaced { pin.group = none }
   }

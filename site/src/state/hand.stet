@@ -65,6 +65,11 @@ fn snap(start: Int, travel: Int) -> Int {
 }
 
 fn carry(edit design: Design, piece: Piece, center: Point) {
+  claim design.parts == old design.parts
+  claim every i, pose in design.poses {
+    pose == (old design).poses[i] or (piece == :part(i) and not design.parts[i].is_pinned)
+  }
+
   match piece {
     :part(part) => {
       pose = design.poses[part]
