@@ -75,6 +75,16 @@ test "a pinned connector can't be dragged" {
   expect figures(tab) == "35.0 | 30.0 mm | 1 | 0"
 }
 
+test "a screw can be dragged, and takes its clear area with it" {
+  tab = open_crossed()
+  point_at(tab, 35.0, 25.0)
+  tab.pointer_down()
+  point_at(tab, 28.0, 8.0)
+  tab.pointer_up()
+  expect tab.attribute(css(".screw"), "transform") == "translate(2800 800)"
+  expect tab.texts(css(".problem")) == ["R2 is in a screw's clear area"]
+}
+
 test "turning and flipping carry the threads with their pins" {
   tab = open_crossed()
   tab.focus("R1 on the board")

@@ -42,6 +42,15 @@ test "another tab's save closes a form here, and can't be undone from here" {
   expect tab.count(css("dialog")) == 0 and tab.is_visible("0 parts") and tab.is_disabled("Undo")
 }
 
+test "Undo's shortcut can't change the parts under an open form" {
+  tab = open_crossed()
+  for step in ["Remove R1", "Edit R2"] { tab.click(step) }
+  tab.press_in("Cancel", "ctrl+z")
+  tab.type("Name", "R7")
+  tab.click("Save")
+  expect tab.texts(css(".rows strong")) == ["J1", "R7"]
+}
+
 test "groups are listed with their lines, and no move changes their pins" {
   tab = open_crossed()
   tab.click("Connections")

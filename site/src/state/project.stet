@@ -25,6 +25,13 @@ var gestures_begun = 0
 pub live saved = @store.value
 pub live design = @draft else @saved
 
+// No gesture changes a part or its connections, or moves one that's pinned.
+tested claim @design.parts == @saved.parts
+
+tested claim every i, part in @saved.parts {
+  if part.is_pinned { @design.poses[i] == @saved.poses[i] }
+}
+
 // Each gesture has a number, by which its owner can tell that another has taken over.
 pub live gesture: Int? = if @draft is none { none } else { @gestures_begun }
 
