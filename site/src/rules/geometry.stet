@@ -12,7 +12,15 @@ pub data Area { center: Point, width: Length, height: Length }
 
 pub data Segment { from: Point, to: Point }
 
+// The claims' own measure, so that a slip in `squared_distance` can't change them too.
+pub spec fn squared_length(from: Point, to: Point) -> Int {
+  (across, up) = (to.x - from.x, to.y - from.y)
+  across * across + up * up
+}
+
 pub fn squared_distance(a: Point, b: Point) -> Int {
+  claim result == squared_length(a, b)
+
   (a.x - b.x) * (a.x - b.x) + (a.y - b.y) * (a.y - b.y)
 }
 

@@ -1,5 +1,7 @@
 // The shortest tree of straight lines that joins some points, by Prim's algorithm.
-import ./geometry { Point, squared_distance }
+import ./geometry { Point, squared_distance, squared_length }
+
+part proofs/tree
 
 // A line between two points, by their places in the list.
 pub data Link { from: Size, to: Size }
@@ -18,17 +20,45 @@ spec fn is_best_next(link: Link, earlier: [Link], points: [Point]) -> Bool {
     and every inside in 0..points.size {
       every outside in 0..points.size {
         if is_joined(inside, earlier) and not is_joined(outside, earlier) {
-          squared_distance(points[link.from], points[link.to])
-            <= squared_distance(points[inside], points[outside])
+          squared_length(points[link.from], points[link.to])
+            <= squared_length(points[inside], points[outside])
         }
       }
     }
+}
+
+// The links join all the points up. Any tree's lines can be listed in this way.
+pub spec fn spans(links: [Link], points: [Point]) -> Bool {
+  (every i, link in links {
+    link.from < points.size and link.to < points.size and is_joined(link.from, links[..i])
+  }) and every point in 0..points.size { is_joined(point, links) }
+}
+
+pub spec fn is_long(link: Link, points: [Point], limit: Int) -> Bool {
+  link.from < points.size
+    and link.to < points.size
+    and squared_length(points[link.from], points[link.to]) > limit
+}
+
+// For any length, no other tree has fewer lines that are longer than that. So with their lines in
+// order of length, this one's are each no longer than the other's, and nor is their total.
+pub spec fn is_shortest(links: [Link], points: [Point]) -> Bool {
+  every other: List<Link> {
+    every limit: Int {
+      if spans(other, points) {
+        links.count(link => is_long(link, points, limit))
+          <= other.count(link => is_long(link, points, limit))
+      }
+    }
+  }
 }
 
 pub fn shortest_tree(points: [Point]) -> List<Link> {
   claim result.size == max(points.size - 1, 0)
   claim every point in 0..points.size { is_joined(point, result) }
   claim every i in 0..result.size { is_best_next(result[i], result[..i], points) }
+  claim spans(result, points)
+  claim is_shortest(result, points) by { prim_is_shortest(result, points) }
 
   var links = List<Link>()
   if points.is_empty() { return links }
@@ -55,9 +85,9 @@ data Offer { from: Size, cost: Int }
 spec fn is_best_offer(offer: Offer, to: Point, joined: [Bool], points: [Point]) -> Bool {
   offer.from < points.size
     and joined[offer.from]
-    and offer.cost == squared_distance(points[offer.from], to)
+    and offer.cost == squared_length(points[offer.from], to)
     and every from in 0..points.size {
-      if joined[from] { offer.cost <= squared_distance(points[from], to) }
+      if joined[from] { offer.cost <= squared_length(points[from], to) }
     }
 }
 

@@ -3,7 +3,7 @@ import ./geometry { Point, Segment, distance }
 import ./groups { Group, PinRef, are_groups_of, groups_of, is_member, is_pin }
 import ./part { Part }
 import ./pose { Pose, Side }
-import ./tree { shortest_tree }
+import ./tree { Link, is_shortest, shortest_tree }
 
 // A crossing or a via is counted as this much extra track.
 pub const crossing_cost = 500
@@ -88,9 +88,26 @@ spec fn is_tree_of(threads: [Thread], pins: [PinRef]) -> Bool {
     and every pin in pins { is_reached(pin, pins[0], threads) }
 }
 
+// The threads are the lines of a shortest tree between the pads of these pins.
+spec fn is_shortest_for(threads: [Thread], pins: [PinRef], parts: [Part], poses: [Pose]) -> Bool {
+  opaque
+  any points: List<Point> {
+    any links: List<Link> {
+      points.size == pins.size
+        and (every i, pin in pins { is_at_pin(points[i], pin, parts, poses) })
+        and links.size == threads.size
+        and (every i, link in links {
+          pins.get(link.from) == threads[i].from and pins.get(link.to) == threads[i].to
+        })
+        and is_shortest(links, points)
+    }
+  }
+}
+
 fn Circuit.threads_of(self, group: Size, poses: [Pose]) -> List<Thread> {
   require group < @groups.size
   claim is_tree_of(result, @groups[group].pins)
+  claim is_shortest_for(result, @groups[group].pins, @parts, poses)
   claim every thread in result {
     thread.group == group and is_drawn_right(thread, @parts, poses)
   }
@@ -117,6 +134,10 @@ spec fn has_a_tree_for_each(threads: [Thread], groups: [Group]) -> Bool {
 
 pub fn Circuit.threads(self, poses: [Pose]) -> List<Thread> {
   claim has_a_tree_for_each(result, @groups)
+  claim every i, group in @groups {
+    is_shortest_for(result.filter(it => it.group == i), group.pins, @parts, poses)
+  }
+
   claim every thread in result { is_drawn_right(thread, @parts, poses) }
 
   // The shading relies on this order.
