@@ -1,6 +1,8 @@
 import random
+import ./board { Board, BoardSize, Screw }
 import ./examples
 import ./fixtures { crossed_design }
+import ./part { Part, Pin, PinLayout }
 
 test "a part that faces the wrong way is turned round" {
   found = Search(crossed_design()).suggest(1, [:turn])
@@ -89,4 +91,65 @@ test "on scrambled boards, suggestions add no problem and save what they say" {
   }
 
   expect count > 15
+}
+
+// Five parts of odd sizes, some of them pinned, strewn over both sides with three close pairs.
+fn made_up_design(width: BoardSize, height: BoardSize, seed: u32) -> Design {
+  var rng = random.new(seed)
+  screw = Screw { x: rng.below(width), y: rng.below(height), clear_diameter: 100 + rng.below(900) }
+  var design = Design { board: Board { name: "", width, height, screws: [screw] } }
+  for number in 0..5 {
+    var pins = List<Pin>()
+    for pin in 0..rng.below(5) { pins.push(Pin { name: "{pin}", group: "{rng.below(4)}" }) }
+    part = Part {
+      name: "U{number}",
+      kind: :chip,
+      width: 50 + rng.below(width / 3),
+      height: 50 + rng.below(height / 3),
+      layout: PinLayout.all[rng.below(3)],
+      pins,
+      is_pinned: rng.chance(0.2),
+    }
+
+    pose = Pose { x: rng.below(width), y: rng.below(height) }.turned(rng.below(4))
+    design.add_part(part, if rng.chance(0.3) { pose.flipped() } else { pose })
+  }
+
+  for _ in 0..3 {
+    one = rng.below(5)
+    design.keep_close(one, (one + 1 + rng.below(4)) % 5, rng.below(width / 2))
+  }
+
+  design
+}
+
+fn total_excess(design: Design) -> Int {
+  design.close_pairs.sum(pair => max(0, gap_of(design, design.poses, pair) - pair.max_gap))
+}
+
+fn total_effort(design: Design) -> Int {
+  Effort(Circuit(design.parts).threads(design.poses)).total()
+}
+
+test "on any board, each suggestion can be taken, and gains what its card says" (
+  width: BoardSize,
+  height: BoardSize,
+  seed: u32,
+) {
+  design = made_up_design(width, height, seed)
+  for tactic in Tactic.all {
+    for suggestion in Search(design).suggest(seed % 5, [tactic]) {
+      var after = copy design
+      suggestion.apply(edit after)
+      expect suggestion.proposal.tactic == tactic and after.poses == suggestion.poses
+      gain = Gain {
+        problems: problems_of(design, design.poses).size - problems_of(after, after.poses).size,
+        closeness: total_excess(design) - total_excess(after),
+        effort: total_effort(design) - total_effort(after),
+      }
+
+      expect suggestion.gain == gain
+      expect gain.problems > 0 or gain.closeness > 0 or gain.effort >= 100
+    }
+  }
 }
