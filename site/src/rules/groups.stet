@@ -68,16 +68,11 @@ pub fn all_pins(parts: [Part]) -> List<PinRef> {
 
   var refs = List<PinRef>()
   for part in 0..parts.size {
-    invariant every ref: PinRef { refs.has(ref) == (ref.part < part and is_pin(ref, parts)) }
-    invariant has_no_repeats(refs)
-
     for pin in 0..parts[part].pins.size {
       invariant every ref: PinRef {
         refs.has(ref)
           == (ref.part < part and is_pin(ref, parts) or ref.part == part and ref.pin < pin)
       }
-
-      invariant has_no_repeats(refs)
 
       refs.push(PinRef { part, pin })
     }
@@ -122,8 +117,6 @@ pub fn regrouped(
 
   refs = all_pins(parts)
   for at, ref in refs {
-    invariant parts.size == (old parts).size
-    invariant every i in 0..parts.size { parts[i].pins.size == (old parts)[i].pins.size }
     invariant every done in refs[..at] {
       is_regrouped(done, old parts, parts, replaced, name, members)
     }

@@ -54,7 +54,6 @@ proof fn has_fewest_long_lines(links: [Link], other: [Link], points: [Point], li
 
   spec wanted = range_list(1, long_count(links, points, limit) + 1)
   prove every number in 1..=long_count(links, points, limit) { entered.has(number) }
-  prove every number in wanted { entered.has(number) }
   pigeonhole(wanted, number => number, entered)
 }
 
