@@ -25,18 +25,31 @@ It's written in Stet, whose pages are experimental. It has only been tried in Ch
 
 ## The rules that it keeps
 
-The proofs are about the functions in site/src/rules, for calls that return.
+The proofs are about plain functions, nearly all in site/src/rules, and cover the calls that return.
+None says what the page draws, or that a control calls the right function. Page tests do that.
 
 | Rule | Proved | Only tested |
 |-|-|-|
-| Moving or flipping a part never changes which pins connect. | Placing a part, or taking a suggestion, changes nothing but poses. Connections aren't kept in poses. | That the page's gestures do no more than that. |
-| Each group is drawn with exactly one line fewer than its pins. | A group gets that many threads, each between pins of its own. The tree that they're made from reaches every pin. | Gathering pins into groups, and drawing the threads. |
-| That tree is the shortest. | Each line is a shortest one from the tree so far to a new pin, which is Prim's rule. | That no other tree has a smaller total, by trying them all for up to six pins. |
-| A suggestion never moves a pinned part, overlaps parts on one side or enters a screw's clear area. | Each part that a suggestion changes is unpinned, and ends up on the board, clear of every screw and of every part on its side. A board with no overlaps gets none. A suggestion that's safe is carried out. | That the search finds any, that they save what they say, and that they don't pull a close pair past its limit. |
-| The export has every part's position and side. | There's a row for each part, with its name, position, rotation and side. | The table and the CSV that are made from the rows. |
+| Moving or flipping a part never changes which pins connect. | Placing or dragging a part, taking a suggestion and going back to an arrangement change no part's pins or groups, and move no pinned part. | That the page's gestures do no more than that, in generated sessions. |
+| Each group is drawn with exactly one line fewer than its pins. | Each connected pin is in its own group, once. A group gets that many threads, which join up all of its pins. None is repeated, goes from a pin to itself or touches another group's pin. Each runs between the middles of its two pads, which are inside their parts. | How pads are spaced along a part, and that the browser draws them where the threads end. |
+| That tree is the shortest. | For any length, no other tree on those pads has fewer lines that are longer than that. | The last step, from there to the least total, by trying every tree for up to six pins. |
+| A suggestion never moves a pinned part, overlaps parts on one side or enters a screw's clear area. | Each part that it changes is unpinned, and ends up on the board, clear of every screw and of every part on its side. It never adds a problem. | That the search finds any. |
+| A suggestion never pulls a close pair past its limit. | Each pair ends up within its limit, or if it was past that already, no further apart. | |
+| A suggestion does what it shows. | The steps that its preview draws, and the facts that its headline is made from, are the whole change. Taking it makes exactly that change, or none if a part has moved since or it's no longer safe. | The headline's words and distance, the preview's drawing, and that it saves what it says. |
+| Checks lists what's wrong. | It finds every overlap, part off the board, blocked screw and pair that's too far apart, and nothing else. | Their wording. |
+| Kept arrangements are ranked, and can be gone back to. | Each is listed once, in order of problems and then effort. Pinned parts stay where they are now, and the rest go where they were. Keeping one, or reading a design, never leaves two of one name. | The figures that they're ranked by, and Forget. |
+| An edit leaves the rest alone. | Adding or removing a part keeps the others' pins, poses and pairs. Changing a group changes the group of no pin but its old and new members. | The forms, and changing a part's pins. |
+| The export has every part's position and side. | There's a row for each part, with its name, description, position, rotation and side. | The table and the CSV that are made from the rows. |
 
-The figures, the shading, the list of problems, the ranking, the forms, undo and saving are only
-tested.
+The search itself isn't proved. Each suggestion is checked when it's made and again when it's taken,
+and what's proved is that this check allows exactly the safe changes. The claims judge that by the
+outlines in rules/outline.stet, which share no code with the check.
+
+The figures, the shading, undo, saving and interrupting Untangle are only tested. The shading is
+compared with a slow walk along each thread, on boards of any size.
+
+A design that's read from a file or from storage is checked as the page runs, and so is each edit.
+Its sizes have to be in range, its lists have to agree, and no two parts may have the same name.
 
 ## Where the brief was silent
 
@@ -46,6 +59,14 @@ tested.
 - Any part can be pinned. It then can't be moved by hand either, or by going back to an arrangement.
 - Besides turns and swaps, the page suggests moves, and flips if you ask. One that mends a problem
   is offered even if it adds effort. The search is greedy, so Untangle may miss the best arrangement.
+- A swap exchanges two parts' sides as well as their places, even if flips weren't asked for.
+- Any edit, a drag or Undo stops Untangle, and what it had done is one step. Another tab's save stops
+  it too, and then what it had done is dropped.
+- If a file gives two arrangements one name, the later is renamed, as in "Try 1 copy 1". If it lists a
+  close pair twice, the tighter limit is kept.
+- The shading's squares are 2.5 mm for each 100 mm, or part of that, of the board's longer side.
+- In the CSV, a ' goes before text that a spreadsheet would run as a formula. The file starts with a
+  byte-order mark if it isn't plain ASCII, which Excel needs.
 - The weights in the wiring effort are a rule of thumb. No tracks are routed.
 - Positions are measured from the bottom left corner, as seen from above. Rotation is
   counterclockwise, and a part on the bottom is mirrored left to right before it's turned.
@@ -53,6 +74,7 @@ tested.
 ## The code
 
 In site/src, rules/ has plain types and functions, state/ has the vars, and views/ draws them.
+rules/proofs/ has the proof that the tree is the shortest.
 
 Of Stet's ready-made parts it uses zoomable, data_table, undo, uploads, icons, dialog, toasts, tabs,
 menus, tooltips, shortcuts and MultiSelect. It leaves out extra/panes, since the side panels have to
