@@ -58,7 +58,7 @@ test "no series of moves changes the connections, or moves the pinned connector"
 }
 
 // Dragging needs Chromium, which is too slow for generated runs.
-test "nor does a drag of any part, with any key pressed in the middle of it" {
+test "no drag changes the connections or moves the connector, with any key pressed during it" {
   set_time_limit(120s)
   tab = open_connections()
   for key in Key.all {
