@@ -21,3 +21,61 @@ test "a tab that missed another's save doesn't write over it" {
   tab.press_in("R2 on the board", "r")
   expect stored_design(tab) == theirs
 }
+
+type Edit = turn | remove | form | keep | suggestion | untangle | replace | undo | redo | drag
+
+fn make(tab: BrowserTab, kind: Edit) {
+  match kind {
+    :turn => tab.press_in("R2 on the board", "r")
+    :remove => tab.click("Remove R1")
+    :form => for step in ["Add part", "Save"] { tab.click(step) }
+    :keep => tab.click("Keep this one")
+    :suggestion => tab.click(css(".suggestion:first-child"))
+    :untangle => tab.click("Untangle")
+    :replace => for step in ["New", "Empty board", "Replace"] { tab.click(step) }
+    :undo => tab.click("Undo")
+    :redo => tab.click("Redo")
+    :drag => {
+      point_at(tab, 28.0, 5.0)
+      tab.pointer_down()
+      point_at(tab, 20.0, 20.0)
+      tab.pointer_up()
+    }
+  }
+
+  wait(3s)
+}
+
+test "after a missed save, any edit is turned down, and the tab catches up and can go on" {
+  tab = open_crossed()
+  tab.set_frame_rate(4)
+  for step in ["Select R1", "Flip", "Flip", "Flip", "Undo"] { tab.click(step) }
+  wait(1s)
+  theirs = miss_a_save(tab)
+  make(tab, each(Edit.all))
+  expect stored_design(tab) == theirs
+  expect tab.texts(css(".tag")) == ["J1", "R2"] and tab.is_disabled("Undo")
+  expect tab.texts(css(".toast")) == ["Another tab had changed the board, so that wasn't saved."]
+  tab.click("Remove R2")
+  expect stored_design(tab).parts == theirs.parts[..1]
+}
+
+test "a tab that missed a save catches up when it's shown again" {
+  tab = open_crossed()
+  tab.hide()
+  _ = miss_a_save(tab)
+  tab.show()
+  wait(1s)
+  expect tab.texts(css(".tag")) == ["J1", "R2"]
+}
+
+test "while the storage is full, edits and Undo still work, and are saved once there's room" {
+  tab = open_crossed()
+  tab.set_storage_full(true)
+  for step in ["Remove R1", "Remove R2", "Undo"] { tab.click(step) }
+  expect tab.texts(css(".tag")) == ["J1", "R2"]
+  expect tab.is_visible("Your changes couldn't be saved on this device.")
+  tab.set_storage_full(false)
+  tab.click("Remove J1")
+  expect stored_design(tab).parts.map(part => part.name) == ["R2"]
+}
