@@ -55,7 +55,7 @@ test "after a missed save, any edit is turned down, and the tab catches up and c
   make(tab, each(Edit.all))
   expect stored_design(tab) == theirs
   expect tab.texts(css(".tag")) == ["J1", "R2"] and tab.is_disabled("Undo")
-  expect tab.texts(css(".toast")) == ["Another tab had changed the board, so that wasn't saved."]
+  expect tab.texts(css(".toast")) == ["Another tab had changed the board, so that wasn't saved. ×"]
   tab.click("Remove R2")
   expect stored_design(tab).parts == theirs.parts[..1]
 }

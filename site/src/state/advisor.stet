@@ -76,7 +76,7 @@ pub fn accept(suggestion: Suggestion) {
 pub action tidy() {
   restart if running
 
-  project.begin_gesture()
+  if not project.begin_gesture() { return }
   gesture = copy project.gesture
   count = project.parts.size
   var part = 0, idle_parts = 0
@@ -94,6 +94,5 @@ pub action tidy() {
     part = (part + 1) % count
   }
 
-  project.finish_gesture()
-  toasts.show("Untangled. Undo takes it all back.", kind: :success)
+  if project.finish_gesture() { toasts.show("Untangled. Undo takes it all back.", kind: :success) }
 }

@@ -36,8 +36,7 @@ pub fn select(name: Text?) { @selected_name = name }
 pub fn light_group(name: Text?) { @lit_group = name }
 
 pub fn grab(piece: Piece, pointer: Int, pressed_at: Point) {
-  if @is_dragging { return }
-  project.begin_gesture()
+  if @is_dragging or not project.begin_gesture() { return }
   center = match piece {
     :part(part) => project.design.poses[part].center()
     :screw(screw) => project.design.board.screws[screw].center()

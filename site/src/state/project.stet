@@ -1,6 +1,7 @@
 // The design that's open. It's saved in the browser at every change, and changes can be undone.
 import storage
 import extra/undo
+import widgets/toasts
 import ../rules/congestion { contested_squares }
 import ../rules/design { Design }
 import ../rules/design_file { read_design }
@@ -48,22 +49,50 @@ pub live problems = problems_of(@design, @design.poses)
 
 // Makes one step that can be undone, after ending any gesture.
 pub fn change<E>(make_change: fn(edit Design) fails E) fails E {
-  finish_gesture()
+  if not finish_gesture() { return }
   var next = copy @saved
   make_change(edit next)
+  save_step(next)
+}
+
+fn save_step(next: Design) -> ignorable Bool {
+  before = copy @saved
+  if next == before { return true }
+  @history.record(before)
   save(next)
 }
 
-fn save(next: Design) {
-  if next == @saved { return }
-  @history.record(@saved)
-  @store.set(next)
+// A tab that was frozen may have missed another's save. If so, this takes up that design in place
+// of writing over it, and returns false.
+fn save(next: Design) -> ignorable Bool {
+  known = copy @saved
+  was_current = @store.change(stored => {
+    if stored != known { return false }
+    stored = copy next
+    true
+  })
+
+  if not was_current {
+    start_afresh()
+    toasts.show("Another tab had changed the board, so that wasn't saved.", kind: :warning)
+  }
+
+  was_current
 }
 
-pub fn begin_gesture() {
-  finish_gesture()
+task catch_up {
+  loop {
+    await Window.wait_for(["pageshow", "visibilitychange"])
+    @store.read_again()
+  }
+}
+
+// Returns false, and begins nothing, if ending the last gesture brought in another tab's design.
+pub fn begin_gesture() -> Bool {
+  if not finish_gesture() { return false }
   @draft = @saved
   @gestures_begun += 1
+  true
 }
 
 // This does nothing if something else has ended the gesture.
@@ -73,20 +102,21 @@ pub fn continue_gesture(make_change: fn(edit Design)) {
   @draft = next
 }
 
-pub fn finish_gesture() { save(@draft.take() else return) }
+// Returns false if another tab's design has taken the gesture's place.
+pub fn finish_gesture() -> ignorable Bool { save_step(@draft.take() else return true) }
 
 pub fn cancel_gesture() { @draft = none }
 
 pub fn step_back() {
   finish_gesture()
   var earlier = copy @saved
-  if @history.undo(edit earlier) { @store.set(earlier) }
+  if @history.undo(edit earlier) { save(earlier) }
 }
 
 pub fn step_forward() {
   finish_gesture()
   var later = copy @saved
-  if @history.redo(edit later) { @store.set(later) }
+  if @history.redo(edit later) { save(later) }
 }
 
 // Another tab has saved, and no form, Undo or gesture here should erase its work.
