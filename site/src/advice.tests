@@ -94,6 +94,13 @@ test "a swap exchanges two parts' places, sides included, and says if either tur
   ) == "Swap R1 with R2, and turn Easier to wire −36.0"
 }
 
+test "with Flips off, Untangle leaves every part on its side" {
+  tab = open_with(arranged(Pose { x: 2800, y: 500, side: :bottom }, r2: Pose { x: 500, y: 900 }))
+  tab.click("Untangle")
+  wait(5s)
+  expect stored_design(tab).poses.map(pose => pose.side.name) == ["top", "bottom", "top"]
+}
+
 test "a move says how far it goes" {
   r1 = Pose { x: 500, y: 900, turn: :half }
   expect take_best(:move, arranged(r1), arranged(r1, r2: Pose { x: 1050, y: 750 }))
