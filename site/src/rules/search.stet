@@ -26,6 +26,11 @@ pub fn Search.new(design: Design) -> Search {
 
 // The best suggestion of each tactic for this part, for those that have one.
 pub fn Search.suggest(self, part: Size, tactics: [Tactic]) -> List<Suggestion> {
+  // No part changes sides unless flips were asked for.
+  claim every found in result {
+    tactics.has(:flip) or every i, pose in found.poses { pose.side == @design.poses[i].side }
+  }
+
   if @design.parts[part].is_pinned { return [] }
   tactics.filter_map(tactic => {
     judged = @shortlist(@proposals(part, tactic)).filter_map(proposal => @judge(proposal))

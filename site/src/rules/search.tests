@@ -131,6 +131,17 @@ fn total_effort(design: Design) -> Int {
   Effort(Circuit(design.parts).threads(design.poses)).total()
 }
 
+test "on any board, no part changes sides unless flips were asked for" (
+  width: BoardSize,
+  height: BoardSize,
+  seed: u32,
+) {
+  design = made_up_design(width, height, seed)
+  for suggestion in Search(design).suggest(seed % 5, [:turn, :swap, :move]) {
+    expect suggestion.poses.map(pose => pose.side) == design.poses.map(pose => pose.side)
+  }
+}
+
 test "on any board, each suggestion can be taken, and gains what its card says" (
   width: BoardSize,
   height: BoardSize,
