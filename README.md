@@ -35,6 +35,7 @@ None says what the page draws, or that a control calls the right function. Page 
 | That tree is the shortest. | For any length, no other tree on those pads has fewer lines that are longer than that. | The last step, from there to the least total, by trying every tree for up to six pins. |
 | A suggestion never moves a pinned part, overlaps parts on one side or enters a screw's clear area. | Each part that it changes is unpinned, and ends up on the board, clear of every screw and of every part on its side. It never adds a problem. | That the search finds any. |
 | A suggestion never pulls a close pair past its limit. | Each pair ends up within its limit, or if it was past that already, no further apart. | |
+| With Flips off, every part stays on its side. | No suggestion that the search returns changes a side, unless it was asked for flips. | That the page passes it the boxes that are ticked. |
 | A suggestion does what it shows. | The steps that its preview draws, and the facts that its headline is made from, are the whole change. Taking it makes exactly that change, or none if a part has moved since or it's no longer safe. | The headline's words and distance, the preview's drawing, and that it saves what it says. |
 | Checks lists what's wrong. | It finds every overlap, part off the board, blocked screw and pair that's too far apart, and nothing else. | Their wording. |
 | Kept arrangements are ranked, and can be gone back to. | Each is listed once, in order of problems and then effort. Pinned parts stay where they are now, and the rest go where they were. Keeping one, or reading a design, never leaves two of one name. | The figures that they're ranked by, and Forget. |
@@ -59,7 +60,7 @@ Its sizes have to be in range, its lists have to agree, and no two parts may hav
 - Any part can be pinned. It then can't be moved by hand either, or by going back to an arrangement.
 - Besides turns and swaps, the page suggests moves, and flips if you ask. One that mends a problem
   is offered even if it adds effort. The search is greedy, so Untangle may miss the best arrangement.
-- A swap exchanges two parts' sides as well as their places, even if flips weren't asked for.
+- A swap between parts on opposite sides flips both, so it's only offered while Flips is ticked.
 - Any edit, a drag or Undo stops Untangle, and what it had done is one step. Another tab's save stops
   it too, and then what it had done is dropped.
 - All tabs share one board. One that slept through another's save catches up when it's shown. If it's

@@ -37,10 +37,10 @@ fn transforms(tab: BrowserTab, parent: Str) -> List<Text> {
 
 // Takes the tactic's best suggestion, and returns what its card said. The parts have to end up as
 // in `after`, and each that moved has to be drawn just as its preview was.
-fn take_best(tactic: Tactic, before: Design, after: Design) -> Text {
+fn take_best(tactic: Tactic, before: Design, after: Design, also: Tactic? = none) -> Text {
   tab = open_with(before)
   for other in Tactic.all {
-    if tab.is_checked(other.label) != (other == tactic) { tab.click(other.label) }
+    if tab.is_checked(other.label) != (other == tactic or other == also) { tab.click(other.label) }
   }
 
   wait(1s)
@@ -79,7 +79,7 @@ test "a flip names the side that the part goes to, and says if it turns too" {
     == "Flip R1 to the top, and turn Easier to wire −6.0"
 }
 
-test "a swap exchanges two parts' places, sides included, and says if either turns too" {
+test "a swap exchanges two parts' places, and says if they flip or turn too" {
   // The efforts go from 61 to 28, from 60 to 28, and from 67 to 31.
   (near, far) = (Pose { x: 500, y: 900 }, Pose { x: 2800, y: 500 })
   after = arranged(near.turned(2), r2: far)
@@ -91,7 +91,8 @@ test "a swap exchanges two parts' places, sides included, and says if either tur
     :swap,
     arranged(far.flipped(), r2: near),
     arranged(near.turned(2), r2: far.flipped().turned(2)),
-  ) == "Swap R1 with R2, and turn Easier to wire −36.0"
+    also: :flip,
+  ) == "Swap R1 with R2, flipping both, and turn Easier to wire −36.0"
 }
 
 test "with Flips off, Untangle leaves every part on its side" {

@@ -30,18 +30,23 @@ pub fn Proposal.applied_to(self, poses: [Pose]) -> List<Pose> {
   after
 }
 
+// Whether it takes any part to the other side, as a swap may.
+pub fn Proposal.flips(self, poses: [Pose]) -> Bool {
+  @steps.any(step => step.pose.side != poses[step.part].side)
+}
+
 pub table Direction | degrees: Int {
   left              | 90
   around            | 180
   right             | 270
 }
 
-// All that a suggestion's headline says. The Bools are whether a part is turned as well.
+// All that a suggestion's headline says. `turns` is whether a part is turned as well.
 pub type Summary =
-  | turn(Size, Direction)
-  | swap(Size, Size, Bool)
-  | move(Size, Segment, Bool)
-  | flip(Size, Side, Bool)
+  | turn(part: Size, direction: Direction)
+  | swap(one: Size, other: Size, flips: Bool, turns: Bool)
+  | move(part: Size, way: Segment, turns: Bool)
+  | flip(part: Size, side: Side, turns: Bool)
 
 // The summary says what happens to the parts that it names, and nothing happens to any other.
 pub spec fn tells_all(summary: Summary, before: [Pose], after: [Pose]) -> Bool {
@@ -49,10 +54,11 @@ pub spec fn tells_all(summary: Summary, before: [Pose], after: [Pose]) -> Bool {
     :turn(part, direction) => changes_only(part, part, before, after)
       and is_same_place(before[part], after[part])
       and after[part].turn.degrees == (before[part].turn.degrees + direction.degrees) % 360
-    :swap(one, other, turns) => changes_only(one, other, before, after)
+    :swap(one, other, flips, turns) => changes_only(one, other, before, after)
       and one != other
       and is_same_place(before[one], after[other])
       and is_same_place(before[other], after[one])
+      and flips == (after[one].side != before[one].side)
       and turns == (after[one].turn != before[one].turn or after[other].turn != before[other].turn)
     :move(part, way, turns) => changes_only(part, part, before, after)
       and (way.from.x, way.from.y) == (before[part].x, before[part].y)
@@ -106,7 +112,7 @@ pub fn Proposal.summary(self, poses: [Pose]) -> Summary? {
     [_, second] = @steps else return none
     there = try poses.get(second.part)
     if second.part == part or not now.is_at(there) or not second.pose.is_at(was) { return none }
-    return Summary.swap(part, second.part, turns or second.pose.turn != there.turn)
+    return Summary.swap(part, second.part, @flips(poses), turns or second.pose.turn != there.turn)
   }
 
   if @steps.size != 1 { return none }

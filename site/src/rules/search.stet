@@ -33,7 +33,9 @@ pub fn Search.suggest(self, part: Size, tactics: [Tactic]) -> List<Suggestion> {
 
   if @design.parts[part].is_pinned { return [] }
   tactics.filter_map(tactic => {
-    judged = @shortlist(@proposals(part, tactic)).filter_map(proposal => @judge(proposal))
+    wanted =
+      @proposals(part, tactic).filter(it => tactics.has(:flip) or not it.flips(@design.poses))
+    judged = @shortlist(wanted).filter_map(proposal => @judge(proposal))
     copy judged.max_by(suggestion => suggestion.gain)
   })
 }
@@ -88,6 +90,8 @@ fn Search.spots(self, pose: Pose) -> List<Pose> {
 }
 
 fn Search.shortlist(self, proposals: [Proposal]) -> List<Proposal> {
+  claim every proposal in result { proposals.has(proposal) }
+
   var ranked = List<(Int, Size)>(), poses = copy @design.poses
   for index, proposal in proposals {
     for step in proposal.steps { poses[step.part] = step.pose }
@@ -146,6 +150,8 @@ fn Search.excess(self, poses: [Pose], pair: ClosePair) -> Int {
 }
 
 fn Search.judge(self, proposal: Proposal) -> Suggestion? {
+  claim if result is some(found) { found.proposal == proposal and found.before == @design.poses }
+
   poses = proposal.applied_to(@design.poses)
   approaches = @design.close_pairs.map(pair => @excess(@design.poses, pair) - @excess(poses, pair))
   if approaches.any(approach => approach < 0) { return none }

@@ -81,7 +81,10 @@ view Card(index: Size, suggestion: Suggestion) {
 fn headline(summary: Summary, parts: [Part]) -> Text {
   match summary {
     :turn(part, direction) => "Turn {parts[part].name} {direction.name}"
-    :swap(one, other, turns) => "Swap {parts[one].name} with {parts[other].name}{and_turn(turns)}"
+    :swap(one, other, flips, turns) => {
+      flipping = if flips { ", flipping both" } else { "" }
+      "Swap {parts[one].name} with {parts[other].name}{flipping}{and_turn(turns)}"
+    }
     :flip(part, side, turns) => "Flip {parts[part].name} to the {side.name}{and_turn(turns)}"
     :move(part, way, turns) => {
       travel = millimeters.rounded(distance(way.from, way.to))
