@@ -1,6 +1,7 @@
 // A part or a screw goes only where the engineer's hand sends it.
 import test_tabs { css }
 import ./page_helpers { open_with, point_at, stored_design }
+import ./rules/board { Screw }
 import ./rules/design { Design }
 import ./rules/fixtures { crossed_design }
 import ./rules/pose { Pose }
@@ -23,4 +24,60 @@ test "a part that was put over the edge stays there when it's clicked, or nudged
   expect stored_design(tab) == overhanging()
   tab.press("up")
   expect stored_design(tab).poses[2] == Pose { x: 3950, y: 550 }
+}
+
+test "on a board of any scale, a click that shakes by three pixels moves nothing" {
+  width = each(4000, 16_000, 50_000)
+  var design = crossed_design()
+  design.board.resize(width, width * 3 / 4)
+  design.board.screws = [Screw { x: 40, y: width / 2 + 7, clear_diameter: 2000 }]
+  design.place(1, Pose { x: width / 2 + 13, y: width / 4 + 13 })
+  design.place(2, Pose { x: width - 30, y: 20 })
+  tab = open_with(design)
+  pixel = F64(width) / 100.0 / tab.bounding_box(css(".dots")).width
+  for center in [
+    design.poses[1].center(),
+    design.poses[2].center(),
+    design.board.screws[0].center(),
+  ] {
+    (x, y) = (F64(center.x) / 100.0, F64(center.y) / 100.0)
+    point_at(tab, x, y)
+    tab.pointer_down()
+    point_at(tab, x - 3.0 * pixel, y + 3.0 * pixel)
+    tab.pointer_up()
+    expect stored_design(tab) == design
+  }
+}
+
+table Arrow | x: Int | y: Int {
+  left      | -1     | 0
+  right     | 1      | 0
+  up        | 0      | 1
+  down      | 0      | -1
+}
+
+// Where a part's center gets to on one axis, in steps of 0.01 mm that stop at an edge ahead of it.
+fn walk(start: Int, direction: Int, half: Int, room: Int) -> Int {
+  var at = start
+  for _ in 0..50 {
+    if (direction < 0 and at > half) or (direction > 0 and at < room - half) { at += direction }
+  }
+
+  at
+}
+
+type Place = Int where 0 <= it <= 1400
+
+test "wherever a part is, an arrow takes it half a millimeter that way, or up to the edge" (
+  x: Place,
+  y: Place,
+  arrow: Arrow,
+) {
+  var design = crossed_design()
+  design.board.resize(1000, 1000)
+  design.place(2, Pose { x, y })
+  tab = open_with(design)
+  tab.press_in("R2 on the board", arrow.name)
+  expect stored_design(tab).poses[2]
+    == Pose { x: walk(x, arrow.x, 200, 1000), y: walk(y, arrow.y, 100, 1000) }
 }
