@@ -9,6 +9,9 @@ import ./project
 // Dragged things snap to this grid, and an arrow key moves a part this far.
 pub const grid = 50
 
+// A pointer that travels less than this while it's down has only clicked.
+const tremor_pixels = 4.0
+
 pub type Piece = part(Size) | screw(Size)
 
 // A part that's caught as it glides is drawn short of its `center`, at `seen_at`.
@@ -47,20 +50,39 @@ pub fn grab(piece: Piece, pointer: Int, pressed_at: Point) {
   @grip = Grip { gesture: project.gesture, piece, pointer, pressed_at, center, seen_at }
 }
 
-pub fn drag(pointer: Int, to: Point) {
+// `pixel` is how much of the board one of the screen's pixels covers.
+pub fn drag(pointer: Int, to: Point, pixel: F64) {
   held = copy (@grip else return)
   if held.pointer != pointer { return }
-  (across, up) = (to.x - held.pressed_at.x, to.y - held.pressed_at.y)
-  start = if is_tremor(across) and is_tremor(up) { held.center } else { held.seen_at }
-  center = Point { x: snap(start.x, across), y: snap(start.y, up) }
+  tremor = max(F64(grid / 2), tremor_pixels * pixel)
+  (across, up) = (steadied(to.x - held.pressed_at.x, tremor), steadied(to.y - held.pressed_at.y, tremor))
+  center = if across == 0 and up == 0 {
+    held.center
+  } else {
+    wanted = Point { x: snap(held.seen_at.x, across), y: snap(held.seen_at.y, up) }
+    pulled_inside(project.design, held.piece, wanted)
+  }
+
   project.continue_gesture(design => carry(edit design, held.piece, center))
 }
 
-fn is_tremor(travel: Int) -> Bool { travel.abs() < grid / 2 }
+// The tremor in a click mustn't pull a part onto the grid, or the board, from a position that was
+// typed.
+fn steadied(travel: Int, tremor: F64) -> Int {
+  if F64(travel.abs()) < tremor { 0 } else { travel }
+}
 
-// The tremor in a click mustn't pull a part onto the grid from a position that was typed.
 fn snap(start: Int, travel: Int) -> Int {
-  if is_tremor(travel) { start } else { (start + travel + grid / 2).round_down(grid) }
+  if travel == 0 { start } else { (start + travel + grid / 2).round_down(grid) }
+}
+
+fn pulled_inside(design: Design, piece: Piece, center: Point) -> Point {
+  (x, y) = design.board.pull_inside(match piece {
+    :part(part) => Area { ..design.parts[part].area(design.poses[part]), center }
+    :screw(_) => Area { center, width: 300, height: 300 }
+  })
+
+  Point { x, y }
 }
 
 fn carry(edit design: Design, piece: Piece, center: Point) {
@@ -70,15 +92,10 @@ fn carry(edit design: Design, piece: Piece, center: Point) {
   }
 
   match piece {
-    :part(part) => {
-      pose = design.poses[part]
-      (x, y) = design.board.pull_inside(Area { ..design.parts[part].area(pose), center })
-      design.place(part, Pose { ..pose, x, y })
-    }
+    :part(part) => design.place(part, Pose { ..design.poses[part], x: center.x, y: center.y })
     :screw(screw) => {
-      (x, y) = design.board.pull_inside(Area { center, width: 300, height: 300 })
-      design.board.screws[screw].x = x
-      design.board.screws[screw].y = y
+      design.board.screws[screw].x = center.x
+      design.board.screws[screw].y = center.y
     }
   }
 }
@@ -103,10 +120,15 @@ pub fn flip() {
 
 pub fn set_pose(pose: Pose) { move_selected((design, part) => design.place(part, pose)) }
 
+// The board's edge may cut the step short, but never sends a part that's over it another way.
 pub fn nudge(across: Int, up: Int) {
   move_selected((design, part) => {
-    pose = design.poses[part]
-    carry(edit design, :part(part), Point { x: pose.x + across * grid, y: pose.y + up * grid })
+    from = design.poses[part].center()
+    to = Point { x: from.x + across * grid, y: from.y + up * grid }
+    inside = pulled_inside(design, :part(part), to)
+    x = inside.x.clamp(min(from.x, to.x), max(from.x, to.x))
+    y = inside.y.clamp(min(from.y, to.y), max(from.y, to.y))
+    carry(edit design, :part(part), Point { x, y })
   })
 }
 

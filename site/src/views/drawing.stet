@@ -20,9 +20,12 @@ live width =
 live height =
   max(project.saved.board.height, project.saved.poses.map(it => it.y).max() else 0) + 2 * margin
 
+fn frame_on_screen() -> page.Rect { page.rect("#drawing") else panic("the drawing is on the page") }
+
+fn pixel_size() -> F64 { F64(@width) / frame_on_screen().width }
+
 fn point_under(event: PointerEvent) -> Point {
-  frame = page.rect("#drawing") else panic("the drawing is on the page")
-  scale = F64(@width) / frame.width
+  (frame, scale) = (frame_on_screen(), pixel_size())
   across = ((event.client_x - frame.x) * scale).round().to_int_clamped(-@width, 2 * @width)
   down = ((event.client_y - frame.y) * scale).round().to_int_clamped(-@height, 2 * @height)
   Point { x: across - margin, y: @height - margin - down }
@@ -50,7 +53,7 @@ pub view Drawing() {
   >
     <g
       transform="scale(1 -1)"
-      on.pointermove={if hand.is_dragging { hand.drag(event.id, point_under(event)) }}
+      on.pointermove={if hand.is_dragging { hand.drag(event.id, point_under(event), pixel_size()) }}
       on.pointerup={hand.drop(event.id)}
       on.pointercancel={hand.cancel_drag()}
     >
