@@ -10,6 +10,13 @@ test "a part that faces the wrong way is turned round" {
   expect found[0].gain == Gain { effort: 700 }
 }
 
+test "a part that's 0.3 mm from its neighbor is turned round too" {
+  var design = crossed_design()
+  design.place(1, Pose { x: 500, y: 730 })
+  found = Search(design).suggest(1, [:turn])
+  expect found.map(it => it.poses[1]) == [Pose { x: 500, y: 730, turn: :half }]
+}
+
 // A move keeps a part on its side, so this starts it on the side where it's to end up.
 fn checked_move(take design: Design, part: Size, pose: Pose) -> Suggestion? {
   design.poses[part].side = pose.side
