@@ -171,3 +171,63 @@ test "on any board, each suggestion can be taken, and gains what its card says" 
     }
   }
 }
+
+type Spacing = Int where 0 <= it <= 100
+
+// Six squares of one size in two rows, so that each turn and swap leaves the outlines as they are.
+fn packed_design(spacing: Spacing, seed: u32) -> Design {
+  var rng = random.new(seed)
+  var design = Design { board: Board { name: "", width: 3000, height: 2000 } }
+  for number in 0..6 {
+    var pins = List<Pin>()
+    for pin in 0..rng.below(7) { pins.push(Pin { name: "{pin}", group: "{rng.below(8)}" }) }
+    part = Part {
+      name: "U{number}",
+      kind: :chip,
+      width: 600,
+      height: 600,
+      layout: :two_edges,
+      pins,
+    }
+
+    pose = Pose { x: 500 + number % 3 * (600 + spacing), y: 500 + number / 3 * (600 + spacing) }
+    design.add_part(part, pose.turned(rng.below(4)))
+  }
+
+  design
+}
+
+// The most that's saved by exchanging the two parts' places, with each of them any way round. If
+// they're the same part, that's a turn.
+fn best_saving(design: Design, one: Size, other: Size) -> Int {
+  var best = 0
+  for turn in Turn.all {
+    for other_turn in Turn.all {
+      var after = copy design
+      after.place(one, Pose { ..design.poses[other], turn })
+      after.place(other, Pose { ..design.poses[one], turn: other_turn })
+      best = max(best, total_effort(design) - total_effort(after))
+    }
+  }
+
+  best
+}
+
+test "however tightly a board is packed, the best turn is offered" (spacing: Spacing, seed: u32) {
+  (design, part) = (packed_design(spacing, seed), seed % 6)
+  saving = best_saving(design, part, part)
+  expect Search(design).suggest(part, [:turn]).map(it => it.gain.effort)
+    == [saving].filter(it => it >= 100)
+}
+
+test "however tightly two parts are packed, their best swap is offered" (
+  spacing: Spacing,
+  seed: u32,
+) {
+  var design = packed_design(spacing, seed)
+  other = 1 + seed % 5
+  for part in 1..6 { design.parts[part].is_pinned = part != other }
+  saving = best_saving(design, 0, other)
+  expect Search(design).suggest(0, [:swap]).map(it => it.gain.effort)
+    == [saving].filter(it => it >= 100)
+}
