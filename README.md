@@ -62,6 +62,8 @@ Its sizes have to be in range, its lists have to agree, and no two parts may hav
 - Any part can be pinned. It then can't be moved by hand either, or by going back to an arrangement.
 - Besides turns and swaps, the page suggests moves, and flips if you ask. One that mends a problem
   is offered even if it adds effort. The search is greedy, so Untangle may miss the best arrangement.
+- A suggestion has to save 1 mm, or help with a problem. It leaves 0.5 mm between parts, but a turn or
+  a swap needs no more room than there was.
 - A swap between parts on opposite sides flips both, so it's only offered while Flips is ticked.
 - Any edit, a drag or Undo stops Untangle, and what it had done is one step. Another tab's save stops
   it too, and then what it had done is dropped.

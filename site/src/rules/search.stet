@@ -11,8 +11,11 @@ import ./wiring { Circuit, Effort }
 const shortlist_size = 12
 const spots_across = 30
 
-// A suggestion leaves this much space between parts, and has to save this much to be offered.
+// A suggestion leaves this much space between parts, unless it turns or swaps them where there was
+// less already.
 const elbow_room = 50
+
+// It has to save this much to be offered.
 const least_saving = 100
 
 // What's known about a design before anything is moved.
@@ -95,7 +98,7 @@ fn Search.shortlist(self, proposals: [Proposal]) -> List<Proposal> {
   var ranked = List<(Int, Size)>(), poses = copy @design.poses
   for index, proposal in proposals {
     for step in proposal.steps { poses[step.part] = step.pose }
-    if proposal.steps.all(step => @has_room(poses, step.part)) {
+    if proposal.steps.all(step => @has_room(proposal, poses, step.part)) {
       ranked.push((proposal.steps.sum(step => @estimate(poses, step.part)), index))
     }
 
@@ -107,7 +110,7 @@ fn Search.shortlist(self, proposals: [Proposal]) -> List<Proposal> {
   ranked.map(entry => proposals[entry.1])
 }
 
-fn Search.has_room(self, poses: [Pose], part: Size) -> Bool {
+fn Search.has_room(self, proposal: Proposal, poses: [Pose], part: Size) -> Bool {
   area = area_of(@design, poses, part)
   padded = Area { ..area, width: area.width + 2 * elbow_room, height: area.height + 2 * elbow_room }
   @design.board.holds(area)
@@ -116,7 +119,24 @@ fn Search.has_room(self, poses: [Pose], part: Size) -> Bool {
       other == part
         or poses[other].side != poses[part].side
         or not padded.overlaps(area_of(@design, poses, other))
+        or @is_no_tighter(proposal, poses, part, other)
     })
+}
+
+// Whether a turn or a swap leaves these two at least as far apart as the parts in their places
+// were.
+fn Search.is_no_tighter(self, proposal: Proposal, poses: [Pose], one: Size, other: Size) -> Bool {
+  if proposal.tactic is :move | :flip { return false }
+  (area, neighbor) = (area_of(@design, poses, one), area_of(@design, poses, other))
+  before = [one, other].map(part => area_of(@design, @design.poses, predecessor(proposal, part)))
+  not area.overlaps(neighbor)
+    and area.squared_gap_to(neighbor) >= before[0].squared_gap_to(before[1])
+}
+
+// The part whose place this one takes.
+fn predecessor(proposal: Proposal, part: Size) -> Size {
+  [going, coming] = proposal.steps else return part
+  if part == going.part { coming.part } else if part == coming.part { going.part } else { part }
 }
 
 // How far each pin is from the rest of its group, with a heavy charge for straying from a part that
