@@ -231,3 +231,9 @@ test "however tightly two parts are packed, their best swap is offered" (
   expect Search(design).suggest(0, [:swap]).map(it => it.gain.effort)
     == [saving].filter(it => it >= 100)
 }
+
+test "a swap that saves by uncrossing threads is found, though it looks poor by length" {
+  var design = packed_design(0, 4_269_750_535)
+  for part in 2..6 { design.parts[part].is_pinned = true }
+  expect Search(design).suggest(0, [:swap]).map(it => it.gain.effort) == [456]
+}
