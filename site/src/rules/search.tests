@@ -237,3 +237,10 @@ test "a swap that saves by uncrossing threads is found, though it looks poor by 
   for part in 2..6 { design.parts[part].is_pinned = true }
   expect Search(design).suggest(0, [:swap]).map(it => it.gain.effort) == [456]
 }
+
+test "on a small board, the best of all a part's swaps is offered" (spacing: Spacing, seed: u32) {
+  design = packed_design(spacing, seed)
+  saving = [1, 2, 3, 4, 5].map(other => best_saving(design, 0, other)).max() else 0
+  expect Search(design).suggest(0, [:swap]).map(it => it.gain.effort)
+    == [saving].filter(it => it >= 100)
+}
