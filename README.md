@@ -62,6 +62,8 @@ Its sizes have to be in range, its lists have to agree, and no two parts may hav
 - Any part can be pinned. It then can't be moved by hand either, or by going back to an arrangement.
 - Besides turns and swaps, the page suggests moves, and flips if you ask. One that mends a problem
   is offered even if it adds effort. The search is greedy, so Untangle may miss the best arrangement.
+  It measures every turn, and every swap on a board the size of the example. Of the moves, and of the
+  swaps on a larger board, it measures the most promising.
 - A suggestion has to save 1 mm, or help with a problem. It leaves 0.5 mm between parts, but a turn or
   a swap needs no more room than there was.
 - A swap between parts on opposite sides flips both, so it's only offered while Flips is ticked.

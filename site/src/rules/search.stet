@@ -11,6 +11,10 @@ import ./wiring { Circuit, Effort }
 const shortlist_size = 12
 const spots_across = 30
 
+// The estimate can't see crossings, so it's a poor judge of swaps. As many of a part's swaps are
+// measured as this many comparisons allow, which on a board like the example is all of them.
+const comparisons_for_swaps = 500_000
+
 // A suggestion leaves this much space between parts, unless it turns or swaps them where there was
 // less already.
 const elbow_room = 50
@@ -19,12 +23,27 @@ const elbow_room = 50
 const least_saving = 100
 
 // What's known about a design before anything is moved.
-pub type Search { design: Design, circuit: Circuit, effort: Int, problem_count: Int }
+pub type Search {
+  design: Design,
+  circuit: Circuit,
+  effort: Int,
+  problem_count: Int,
+  swaps_measured: Int,
+}
 
 pub fn Search.new(design: Design) -> Search {
   circuit = Circuit(design.parts)
-  effort = Effort(circuit.threads(design.poses)).total()
-  Search { design, circuit, effort, problem_count: problems_of(design, design.poses).size }
+  threads = circuit.threads(design.poses)
+
+  // To measure a proposal is to compare each thread, and each part, with all the others.
+  comparisons = max(1, threads.size * threads.size + design.parts.size * design.parts.size)
+  Search {
+    design,
+    circuit,
+    effort: Effort(threads).total(),
+    problem_count: problems_of(design, design.poses).size,
+    swaps_measured: max(shortlist_size, comparisons_for_swaps / comparisons),
+  }
 }
 
 // The best suggestion of each tactic for this part, for those that have one.
@@ -38,7 +57,8 @@ pub fn Search.suggest(self, part: Size, tactics: [Tactic]) -> List<Suggestion> {
   tactics.filter_map(tactic => {
     wanted =
       @proposals(part, tactic).filter(it => tactics.has(:flip) or not it.flips(@design.poses))
-    judged = @shortlist(wanted).filter_map(proposal => @judge(proposal))
+    most = if tactic == :swap { @swaps_measured } else { shortlist_size }
+    judged = @shortlist(wanted, most).filter_map(proposal => @judge(proposal))
     copy judged.max_by(suggestion => suggestion.gain)
   })
 }
@@ -92,7 +112,7 @@ fn Search.spots(self, pose: Pose) -> List<Pose> {
   found
 }
 
-fn Search.shortlist(self, proposals: [Proposal]) -> List<Proposal> {
+fn Search.shortlist(self, proposals: [Proposal], most: Int) -> List<Proposal> {
   claim every proposal in result { proposals.has(proposal) }
 
   var ranked = List<(Int, Size)>(), poses = copy @design.poses
@@ -106,7 +126,7 @@ fn Search.shortlist(self, proposals: [Proposal]) -> List<Proposal> {
   }
 
   ranked.sort_by(entry => entry.0)
-  ranked.truncate(shortlist_size)
+  ranked.truncate(most)
   ranked.map(entry => proposals[entry.1])
 }
 
