@@ -1,5 +1,6 @@
 // A part or a screw goes only where the engineer's hand sends it.
-import test_tabs { css }
+import json
+import test_tabs { BrowserTab, css, open_blank_tab, wait }
 import ./page_helpers { open_with, point_at, stored_design }
 import ./rules/board { Screw }
 import ./rules/design { Design }
@@ -80,4 +81,22 @@ test "wherever a part is, an arrow takes it half a millimeter that way, or up to
   tab.press_in("R2 on the board", arrow.name)
   expect stored_design(tab).poses[2]
     == Pose { x: walk(x, arrow.x, 200, 1000), y: walk(y, arrow.y, 100, 1000) }
+}
+
+// R2's X has been typed, and the field still has the focus.
+fn type_on_a_touch_screen() -> BrowserTab {
+  tab = open_blank_tab()
+  tab.add_touch_screen()
+  tab.store(:local, "design", json.encode(crossed_design()))
+  tab.visit("/")
+  tab.tap("R2 on the board")
+  tab.type("X", "20")
+  tab
+}
+
+test "a position that's typed on a touch screen is kept when another part is tapped" {
+  tab = type_on_a_touch_screen()
+  tab.tap("R1 on the board")
+  wait(1s)
+  expect stored_design(tab).poses[1..] == [Pose { x: 500, y: 900 }, Pose { x: 2000, y: 500 }]
 }
