@@ -100,3 +100,23 @@ test "a position that's typed on a touch screen is kept when another part is tap
   wait(1s)
   expect stored_design(tab).poses[1..] == [Pose { x: 500, y: 900 }, Pose { x: 2000, y: 500 }]
 }
+
+test "wherever a finger lands on the board, and whether or not it slides, what was typed is kept" {
+  tab = type_on_a_touch_screen()
+
+  // The bare board, another part, the part itself, a pinned one and a screw.
+  (x, y) = each((1500.0, 2000.0), (500.0, 900.0), (2800.0, 500.0), (500.0, 500.0), (3500.0, 2500.0))
+  tab.finger_down(css("#drawing"), x, -y)
+  if each(false, true) { tab.finger_move(css("#drawing"), x + 300.0, -y) }
+  tab.finger_up()
+  wait(1s)
+  var expected = crossed_design()
+  expected.place(2, Pose { x: 2000, y: 500 })
+  expect stored_design(tab) == expected
+
+  // The next touch is an ordinary one.
+  tab.finger_down(css("#drawing"), 500.0, -900.0)
+  tab.finger_move(css("#drawing"), 1500.0, -1500.0)
+  tab.finger_up()
+  expect stored_design(tab).poses[1] == Pose { x: 1500, y: 1500 }
+}
