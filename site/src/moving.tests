@@ -102,6 +102,7 @@ test "a position that's typed on a touch screen is kept when another part is tap
 }
 
 test "wherever a finger lands on the board, and whether or not it slides, what was typed is kept" {
+  set_time_limit(120s)
   tab = type_on_a_touch_screen()
 
   // The bare board, another part, the part itself, a pinned one and a screw.

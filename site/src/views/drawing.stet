@@ -8,6 +8,7 @@ import ../state/motion
 import ../state/project
 import ./footprint { Footprint }
 import ./overlay { Overlay }
+import ./selection_bar { ends_typing }
 import ./shading { Shading }
 
 const margin = 200
@@ -36,7 +37,7 @@ fn press(piece: Piece, event: PointerEvent) {
 
   // Otherwise the frame round the picture would take the press, and pan.
   event.stop_propagation()
-  hand.grab(piece, event.id, point_under(event))
+  if not ends_typing(event) { hand.grab(piece, event.id, point_under(event)) }
 }
 
 pub view Drawing() {
@@ -49,7 +50,7 @@ pub view Drawing() {
     viewBox="{-margin} {margin - @height} {@width} {@height}"
     style.--shape="{F64(@width) / F64(@height)}"
     class.dragging={hand.is_dragging}
-    on.pointerdown={if not hand.is_dragging { hand.select(none) }}
+    on.pointerdown={if not hand.is_dragging and not ends_typing(event) { hand.select(none) }}
   >
     <g
       transform="scale(1 -1)"

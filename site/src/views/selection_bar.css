@@ -1,4 +1,4 @@
-.selection-bar { display: flex; flex-wrap: wrap; align-items: center; justify-content: center; gap: 0.3rem 1rem; min-height: 3.6rem; padding: 0.4rem 0.8rem; border-top: 1px solid var(--border); text-align: center; }
+.selection-bar { display: flex; flex-wrap: wrap; align-items: center; justify-content: center; gap: 0.3rem 1rem; min-height: 3.6rem; padding: 0.4rem 0.8rem; border-top: 1px solid var(--border); text-align: center; outline: none; }
 .identity { min-width: 8rem; color: var(--muted-foreground); }
 .identity strong { color: var(--foreground); }
 .set { display: flex; align-items: center; gap: 0.35rem; }
