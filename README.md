@@ -14,8 +14,9 @@ It's written in Stet, whose pages are experimental. It has only been tried in Ch
 
 1. **Describe the board** in the four lists: Parts, Connections, Pairs that must stay close, and the
    Board with its screws. It opens on a tangled example, and New gives an empty board.
-2. **Arrange it.** Drag a part. R turns it, F flips it, P pins it and the arrows nudge it. A part
-   can be dropped where it doesn't fit, and Checks then says what's wrong.
+2. **Arrange it.** Drag a part. R turns it, F flips it, P pins it, the arrows nudge it and X lets
+   you type its position. A part can be dropped where it doesn't fit, and Checks then says what's
+   wrong.
 3. **Take advice.** Rest on a suggestion to see it, and click to take it. Untangle takes one after
    another until it finds no more.
 4. **Compare** arrangements by keeping them. The best has the fewest problems, and then the least

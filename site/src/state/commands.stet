@@ -5,7 +5,7 @@ import ./hand
 import ./motion
 import ./project
 
-pub type Action = turn(Int) | flip | pin | nudge(Int, Int) | let_go | undo | redo | help
+pub type Action = turn(Int) | flip | pin | nudge(Int, Int) | type_position | let_go | undo | redo | help
 
 pub const all: List<Command<Action>> = [
   Command { id: :turn(1), label: "Turn left", keys: "r" },
@@ -16,6 +16,7 @@ pub const all: List<Command<Action>> = [
   Command { id: :nudge(1, 0), label: "Nudge right", keys: "right" },
   Command { id: :nudge(0, 1), label: "Nudge up", keys: "up" },
   Command { id: :nudge(0, -1), label: "Nudge down", keys: "down" },
+  Command { id: :type_position, label: "Type a position", keys: "x" },
   Command { id: :let_go, label: "Cancel a drag, or deselect", keys: "escape" },
   Command { id: :undo, label: "Undo", keys: "mod+z" },
   Command { id: :redo, label: "Redo", keys: "mod+shift+z" },
@@ -32,6 +33,7 @@ pub fn run(chosen: Action) {
     :flip => hand.flip()
     :pin => hand.toggle_pinned()
     :nudge(across, up) => hand.nudge(across, up)
+    :type_position => hand.type_position()
     :let_go => if hand.is_dragging { hand.cancel_drag() } else { hand.select(none) }
     :undo => project.step_back()
     :redo => project.step_forward()

@@ -137,14 +137,25 @@ pub fn toggle_pinned() {
   project.change(design => design.parts[part].is_pinned = not design.parts[part].is_pinned)
 }
 
+// Tab can't get to the fields without selecting each part on the way.
+pub fn type_position() {
+  if movable_part() is not none { Window.focus("selection-x") }
+}
+
 // A part that's turned or flipped in the middle of a drag stays in the hand.
 fn move_selected(move: fn(edit Design, Size)) {
-  part = @selected else return
-  if project.parts[part].is_pinned {
-    toasts.show("{project.parts[part].name} is pinned. Unpin it to move it.")
-  } else if @is_dragging {
+  part = movable_part() else return
+  if @is_dragging {
     project.continue_gesture(design => move(edit design, part))
   } else {
     project.change(design => move(edit design, part))
   }
+}
+
+// The selected part, unless it's pinned, in which case the engineer is told so.
+fn movable_part() -> Size? {
+  part = try @selected
+  if not project.parts[part].is_pinned { return part }
+  toasts.show("{project.parts[part].name} is pinned. Unpin it to move it.")
+  none
 }

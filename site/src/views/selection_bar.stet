@@ -44,6 +44,7 @@ view Controls(part: Part, pose: Pose) {
   <span class="set">
     "X"
     <LengthField
+      id="selection-x"
       label="X"
       length={pose.x}
       most={@board.width}
