@@ -28,15 +28,16 @@ data Grip {
 var selected_name: Text? = none
 var grip: Grip? = none
 
-// The group that the pointer is resting on in a list.
-pub var lit_group: Text? = none
+// The group whose row in the list has the pointer or the focus.
+var lit_name: Text? = none
 
 pub live selected = if @selected_name is some(name) { project.design.find(name) } else { none }
+pub live lit_group = project.circuit.groups.find_where(group => group.name == @lit_name)
 pub live is_dragging = @grip is some(held) and held.gesture == project.gesture
 
 pub fn select(name: Text?) { @selected_name = name }
 
-pub fn light_group(name: Text?) { @lit_group = name }
+pub fn light_group(name: Text?) { @lit_name = name }
 
 pub fn grab(piece: Piece, pointer: Int, pressed_at: Point) {
   if @is_dragging or not project.begin_gesture() { return }

@@ -1,5 +1,6 @@
 // The panel in which the design is described, with a tab for each of its lists.
 import widgets/tabs
+import ../state/hand
 import ./board_settings { BoardSettings }
 import ./group_list { GroupList }
 import ./pair_list { PairList }
@@ -15,13 +16,19 @@ table Topic | label: Str {
 pub view DesignPanel() {
   var topic = Topic.parts
 
+  // A row that's taken away never hears the pointer leave it.
+  fn show(chosen: Topic) {
+    hand.light_group(none)
+    @topic = chosen
+  }
+
   <aside class="panel" aria-label="Design">
     <tabs.Tabs
       id="topics"
       aria-label="Lists"
       items={Topic.all}
       selected={@topic}
-      on.select={@topic = value}
+      on.select={show(value)}
     >
       view label(tab) { {tab.label} }
     </tabs.Tabs>

@@ -63,7 +63,7 @@ view Tie(start: Pose, finish: Pose, ...path) {
 view ThreadLine(thread: Thread) {
   live group = project.circuit.groups[thread.group].name
   live is_lit = if hand.lit_group is some(lit) {
-    lit == @group
+    lit == thread.group
   } else {
     hand.selected == thread.from.part or hand.selected == thread.to.part
   }
