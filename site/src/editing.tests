@@ -1,7 +1,9 @@
 import json
-import test_tabs { css, wait }
-import ./page_helpers { figures, open_crossed, threads }
+import test_tabs { BrowserTab, css, wait }
+import ./page_helpers { figures, open_crossed, open_with, stored_design, threads }
 import ./rules/examples
+import ./rules/fixtures { crossed_design }
+import ./rules/part { Pin }
 
 with test_tabs
 
@@ -80,6 +82,35 @@ test "a new group needs two pins, and takes a pin out of its old group" {
   tab.click("Save")
   expect tab.texts(css(".rows .words > small")) == ["J1.1, R1.2", "J1.2, R1.1", "R2.1, R2.2"]
   expect figures(tab) == "18.0 | 13.0 mm | 1 | 0"
+}
+
+// Group A is given that name, and R2 two spare pins, which are then connected to each other.
+fn connect_spares_beside(group: Text) -> BrowserTab {
+  var design = crossed_design()
+  design.parts[0].pins[0].group = group
+  design.parts[1].pins[1].group = group
+  design.parts[2].pins.push(Pin { name: "3" })
+  tab = open_with(design)
+  for step in ["Connections", "Connect pins"] { tab.click(step) }
+  for pin in ["R2.2", "R2.3"] {
+    tab.type(css("#members"), pin)
+    tab.click(css("[role=option]", text: pin))
+  }
+
+  tab.click("Save")
+  tab
+}
+
+test "a new group leaves alone one that a file left without a name" {
+  tab = connect_spares_beside("")
+  expect tab.texts(css(".rows .words > small")) == ["J1.1, R1.2", "J1.2, R1.1, R2.1", "R2.2, R2.3"]
+}
+
+test "the part's form says which connections the pins that are typed would lose" {
+  tab = open_crossed()
+  tab.click("Edit R1")
+  tab.type("Pins", "IN 2 EN")
+  expect tab.texts(css("dialog .warning")) == ["This disconnects a pin from B."]
 }
 
 test "a close pair is a problem until a suggestion brings it together" {
