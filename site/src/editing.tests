@@ -145,3 +145,29 @@ test "a smaller board takes its screws with it, and reports the parts that it le
   tab.click("Remove screw 2")
   expect tab.count(css(".problem")) == 1 and tab.count(css(".screw")) == 1
 }
+
+test "a new group leaves another alone, whatever that one is called" (name: Text) {
+  design = stored_design(connect_spares_beside(name))
+  expect design.parts[0].pins.map(pin => pin.group) == [some(name), some("B")]
+  expect design.parts[1].pins.map(pin => pin.group) == [some("B"), some(name)]
+}
+
+type PinNumber = Int where 0 <= it <= 4
+type PinNumbers = List<PinNumber> where it.size <= 4
+
+test "whatever pins are typed, the connections that go are just those that the form warned of" (
+  numbers: PinNumbers,
+) {
+  tab = open_crossed()
+  tab.click("Edit J1")
+  tab.type("Pins", Set.of(numbers).map(number => "{number}").join(" "))
+  warning = tab.texts(css("dialog .warning"))
+  tab.click("Save")
+  pins = stored_design(tab).parts[0].pins
+  lost = ["A", "B"].filter(group => not pins.any(pin => pin.group == group))
+  expect warning == match lost {
+    [] => []
+    [one] => ["This disconnects a pin from {one}."]
+    else => ["This disconnects pins from A, B."]
+  }
+}
