@@ -92,7 +92,7 @@ spec fn is_regrouped(
   ref: PinRef,
   before: [Part],
   after: [Part],
-  replaced: Str,
+  replaced: Text?,
   name: Str,
   members: [PinRef],
 ) -> Bool {
@@ -100,11 +100,11 @@ spec fn is_regrouped(
   if members.has(ref) { now == name } else if was == replaced { now is none } else { now == was }
 }
 
-// Makes exactly `members` the group `name`, in place of the group that's `replaced`. A pin that was
+// Makes exactly `members` the group `name`, in place of any group that's `replaced`. A pin that was
 // in another group leaves it.
 pub fn regrouped(
   take parts: List<Part>,
-  replaced: Str,
+  replaced: Text?,
   name: Str,
   members: [PinRef],
 ) -> List<Part> {

@@ -9,7 +9,7 @@ import ./controls { FormDialog }
 
 fn key_of(ref: PinRef) -> Text { "{ref.part}.{ref.pin}" }
 
-fn option_for(ref: PinRef, edited_group: Str) -> Option {
+fn option_for(ref: PinRef, edited_group: Text?) -> Option {
   var label = ref.label(project.parts)
   if ref.group(project.parts) is some(other) and other != edited_group {
     label += " (leaves {other})"
@@ -20,19 +20,14 @@ fn option_for(ref: PinRef, edited_group: Str) -> Option {
 
 // With no `index`, it adds a group.
 pub view GroupDialog(index: Size?) {
-  var original = if index is some(group) {
-    project.circuit.groups[group]
-  } else {
-    Group { name: "", pins: [] }
-  }
-
-  var name = @original.name
-  var chosen = @original.pins.map(ref => option_for(ref, @original.name))
+  var original: Group? = if index is some(group) { project.circuit.groups[group] } else { none }
+  var name = @original?.name else ""
+  var chosen = (@original?.pins else []).map(ref => option_for(ref, @original?.name))
   var query = ""
   var mistake = ""
 
   live taken =
-    project.circuit.groups.map(group => group.name).filter(other => other != @original.name)
+    project.circuit.groups.map(group => group.name).filter(other => other != @original?.name)
   live usual_name = unused_name("NET", @taken)
   live free_pins_first =
     all_pins(project.parts).sorted_by(ref => ref.group(project.parts) is not none)
@@ -43,13 +38,13 @@ pub view GroupDialog(index: Size?) {
     new_name = read_name(if @name.is_blank() { @usual_name } else { @name }, @taken)
     members = @free_pins_first.filter(ref => @chosen.any(option => option.value == key_of(ref)))
     if members.size < 2 { fail Mistake { message: "Choose at least two pins." } }
-    parts = regrouped(project.parts, @original.name, new_name, members)
+    parts = regrouped(project.parts, @original?.name, new_name, members)
     project.change(design => design.set_parts(parts))
     dialogs.close()
   }
 
   <FormDialog
-    title={if index is none { "New group of pins" } else { "Change {@original.name}" }}
+    title={if @original is some(group) { "Change {group.name}" } else { "New group of pins" }}
     mistake={@mistake}
     on.save={save() catch e { @mistake = e.message }}
   >
@@ -60,7 +55,7 @@ pub view GroupDialog(index: Size?) {
       placeholder="Type a part or a pin"
       no_options="No pin has that name."
       chosen={@chosen}
-      options={@matches.map(ref => option_for(ref, @original.name))}
+      options={@matches.map(ref => option_for(ref, @original?.name))}
       on.search={@query = value}
       on.change={@chosen = value}
     />
