@@ -58,6 +58,8 @@ Its sizes have to be in range, its lists have to agree, and no two parts may hav
 - The board is a rectangle, from 10 to 500 mm each way. A part is a rectangle from 0.5 to 200 mm,
   with up to 144 evenly spaced pins. It turns by quarters, and takes up only its own side.
 - A screw's circle is kept clear on both sides. Touching isn't overlapping.
+- When a part's pins are retyped, a pin keeps its group by its name, or by its place if it's renamed
+  and their number stays the same. The form warns of any connection that would go.
 - A drag keeps a part on the board, but a position that's typed may overhang the edge, and a click or
   a nudge doesn't pull it back in.
 - Any part can be pinned. It then can't be moved by hand either, or by going back to an arrangement.

@@ -38,6 +38,17 @@ fn pin_names(typed: Str) -> List<Text> fails Mistake {
   names
 }
 
+// The group of each connected pin that there was `before`, and that has none to stand for it
+// `after`.
+pub fn lost_connections(before: [Pin], after: [Pin]) -> List<Text> {
+  var lost = before.filter_map(pin => pin.group)
+  for group in after.filter_map(pin => pin.group) {
+    if lost.find(group) is some(at) { _ = lost.remove(at) }
+  }
+
+  lost
+}
+
 // The reverse of `read_pins`. A comma stops a lone name such as "3" from being read as a count.
 pub fn write_pins(pins: [Pin]) -> Text {
   names = pins.map(pin => pin.name).join(" ")

@@ -24,3 +24,8 @@ expect read_pins(each("A A", "145", "-1"), []) fails Mistake { .. }
 expect read_pins(write_pins([Pin { name: "3" }]), []) == [Pin { name: "3" }]
 expect read_name(" r1 ", ["R1"]) fails Mistake { message: "The name r1 is taken." }
 expect unused_name("R", ["r1", "R3"]) == "R2"
+
+test "a connection counts as lost even if another of the part's pins is still in that group" {
+  before = ["1", "2", "3"].map(name => Pin { name, group: "GND" })
+  expect lost_connections(before, read_pins("2 EN", before)) == ["GND", "GND"]
+}

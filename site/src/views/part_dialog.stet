@@ -1,7 +1,7 @@
 // The form that adds a part or changes one, with a picture that follows what's typed.
 import ../rules/millimeters { Millimeters }
 import ../rules/part { Kind, Part, Pin, PinLayout }
-import ../rules/part_entry { free_pose, read_name, read_pins, unused_name, write_pins }
+import ../rules/part_entry { free_pose, lost_connections, read_name, read_pins, unused_name, write_pins }
 import ../rules/pose { Pose }
 import ../state/dialogs
 import ../state/hand
@@ -35,6 +35,8 @@ pub view PartDialog(index: Size?) {
   live taken = project.parts.map(part => part.name).filter(other => other != @original.name)
   live usual_name = unused_name(@kind.prefix, @taken)
   live pins: List<Pin> = read_pins(@typed_pins, @original.pins) catch _ { [] }
+  live lost: List<Text> =
+    lost_connections(@original.pins, read_pins(@typed_pins, @original.pins)) catch _ { [] }
   live sketch = Part {
     ..@original,
     description: @description.trim(),
@@ -91,6 +93,12 @@ pub view PartDialog(index: Size?) {
         "A count such as 8, or names such as VCC GND OUT. They go counterclockwise from the square pad."
       </small>
     </label>
+    if not @lost.is_empty() {
+      groups = Set.of(@lost).map(group => group).join(", ")
+      <p class="alert warning" role="status">
+        "This disconnects {if @lost.size == 1 { "a pin" } else { "pins" }} from {groups}."
+      </p>
+    }
   </FormDialog>
 }
 
