@@ -1,6 +1,6 @@
 // The design in the browser's storage, which other tabs write too.
 import json
-import test_tabs { BrowserTab, css, wait }
+import test_tabs { BrowserTab, css, open_tab, wait }
 import ./page_helpers { open_crossed, point_at, stored_design }
 import ./rules/design { Design }
 import ./rules/fixtures { crossed_design }
@@ -78,4 +78,25 @@ test "while the storage is full, edits and Undo still work, and are saved once t
   tab.set_storage_full(false)
   tab.click("Remove J1")
   expect stored_design(tab).parts.map(part => part.name) == ["R2"]
+}
+
+test "a half-filled form outlasts an Untangle that ends in another tab" {
+  tab = open_crossed()
+  other = open_tab("/")
+  wait(1s)
+  other.click("Untangle")
+  tab.click("Add part")
+  tab.type("Pins", "VCC GND OUT")
+  wait(5s)
+  expect other.is_visible("Untangled. Undo takes it all back.")
+  expect tab.count(css("dialog")) == 1 and tab.value("Pins") == "VCC GND OUT"
+}
+
+const unreadable = "The board that was saved in this browser can't be read, so this is the example."
+
+test "if what's stored can't be read, the page says so" {
+  tab = open_crossed()
+  tab.store(:local, "design", json.encode(crossed_design()).replace(`"R2"`, `"R1"`))
+  tab.reload()
+  expect tab.has_text(css("body"), unreadable)
 }
