@@ -1,9 +1,11 @@
 // The design in the browser's storage, which other tabs write too.
 import json
 import test_tabs { BrowserTab, css, open_tab, wait }
-import ./page_helpers { open_crossed, point_at, stored_design }
+import ./page_helpers { open_crossed, open_with, point_at, stored_design }
 import ./rules/design { Design }
 import ./rules/fixtures { crossed_design }
+import ./rules/groups { regrouped }
+import ./rules/ranking { keep_arrangement }
 
 with test_tabs
 
@@ -92,6 +94,54 @@ test "a half-filled form outlasts an Untangle that ends in another tab" {
   expect tab.count(css("dialog")) == 1 and tab.value("Pins") == "VCC GND OUT"
 }
 
+table Form | list: Str     | opener: Str      | field: Str {
+  part     | "Parts"       | "Edit R2"        | "Name"
+  group    | "Connections" | "Edit B"         | "Name"
+  pair     | "Pairs"       | "Edit J1 and R2" | "Largest gap (mm)"
+}
+
+type Change = moves | keeps | resizes | removes | pins | disconnects | releases
+
+fn changed(take design: Design, change: Change) -> Design {
+  match change {
+    :moves => design.place(2, design.poses[2].flipped())
+    :keeps => keep_arrangement(edit design)
+    :resizes => design.board.resize(5000, 5000)
+    :removes => design.remove_part(1)
+    :pins => design.parts[2].is_pinned = true
+    :disconnects => design.set_parts(regrouped(design.parts, "A", "A", []))
+    :releases => design.close_pairs = []
+  }
+
+  design
+}
+
+test "a form stays open unless another tab changes the parts or the pairs, and never undoes it" {
+  (form, change) = (each(Form.all), each(Change.all))
+  var design = crossed_design()
+  design.keep_close(0, 2, 300)
+  tab = open_with(design)
+  for step in [form.list, form.opener] { tab.click(step) }
+  tab.type(form.field, "7")
+  theirs = changed(design, change)
+  tab.store(:local, "design", json.encode(theirs))
+  wait(1s)
+  if change is :moves | :keeps | :resizes {
+    tab.click("Save")
+    match form {
+      :part => design.parts[2].name = "7"
+      :group => for (part, pin) in [(0, 1), (1, 0), (2, 0)] {
+        design.parts[part].pins[pin].group = "7"
+      }
+      :pair => design.keep_close(0, 2, 700)
+    }
+  }
+
+  expect stored_design(tab) == changed(design, change) and tab.count(css("dialog")) == 0
+  expect tab.is_visible("The parts or pairs were changed elsewhere, so the form was closed.")
+    == (change is not :moves | :keeps | :resizes)
+}
+
 const unreadable = "The board that was saved in this browser can't be read, so this is the example."
 
 test "if what's stored can't be read, the page says so" {
@@ -99,4 +149,16 @@ test "if what's stored can't be read, the page says so" {
   tab.store(:local, "design", json.encode(crossed_design()).replace(`"R2"`, `"R1"`))
   tab.reload()
   expect tab.has_text(css("body"), unreadable)
+}
+
+test "wherever what's stored was cut short, it's reported, and can be downloaded" (cut: u16) {
+  tab = open_crossed()
+  expect not tab.has_text(css("body"), unreadable)
+  whole = json.encode(crossed_design())
+  damaged = whole.first_bytes(1 + cut % (whole.size - 1))
+  tab.store(:local, "design", damaged)
+  tab.reload()
+  expect tab.has_text(css("body"), unreadable)
+  tab.click("Download it")
+  expect tab.downloads()[0].text() == damaged
 }
