@@ -73,7 +73,8 @@ Its sizes have to be in range, its lists have to agree, and no two parts may hav
 - Any edit, a drag or Undo stops Untangle, and what it had done is one step. Another tab's save stops
   it too, and then what it had done is dropped.
 - All tabs share one board. One that slept through another's save catches up when it's shown. If it's
-  edited before that, the edit is turned down, with a warning.
+  edited before that, the edit is turned down, with a warning. A form closes if another tab changes
+  the parts, their connections or the pairs.
 - If a file gives two arrangements one name, the later is renamed, as in "Try 1 copy 1". If it lists a
   close pair twice, the tighter limit is kept.
 - The shading's squares are 2.5 mm for each 100 mm, or part of that, of the board's longer side.

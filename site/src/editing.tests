@@ -171,3 +171,10 @@ test "whatever pins are typed, the connections that go are just those that the f
     else => ["This disconnects pins from A, B."]
   }
 }
+
+test "a form's own save isn't taken for a change elsewhere" {
+  tab = open_crossed()
+  for step in ["Add part", "Save"] { tab.click(step) }
+  wait(1s)
+  expect tab.is_visible("4 parts") and tab.count(css(".toast")) == 0
+}

@@ -8,7 +8,6 @@ import ../rules/design_file { read_design }
 import ../rules/examples
 import ../rules/problems { problems_of }
 import ../rules/wiring { Circuit, Effort }
-import ./dialogs
 
 live store = storage.slot(
   "design",
@@ -119,9 +118,8 @@ pub fn step_forward() {
   if @history.redo(edit later) { save(later) }
 }
 
-// Another tab has saved, and no form, Undo or gesture here should erase its work.
+// Another tab has saved, and no Undo or gesture here should erase its work.
 fn start_afresh() {
-  dialogs.close()
   @history.clear()
   @draft = none
 }

@@ -3,6 +3,7 @@ import widgets/dialog
 import widgets/toasts
 import ../rules/millimeters { Millimeters }
 import ../state/dialogs
+import ../state/project
 
 // A button that shows only an icon.
 pub view Tool(label: Str, children: view(), ...button) {
@@ -33,6 +34,17 @@ pub view LengthField(label: Str, length: Int, least: Int = 0, most: Int, on.ente
 
 // A click outside doesn't close it, since that would lose a half-filled form.
 pub view FormDialog(title: Str, mistake: Str, children: view(), on.save) {
+  // Saving a form that was filled in for other parts or pairs would undo another tab's work.
+  live lists = (project.parts, project.design.close_pairs)
+  var lists_at_first = @lists
+
+  task close_if_outdated {
+    run while @lists != @lists_at_first
+
+    toasts.show("The parts or pairs were changed elsewhere, so the form was closed.", kind: :warning)
+    dialogs.close()
+  }
+
   <dialog.AlertDialog aria-label={title} on.close={dialogs.close()}>
     <form on.submit={on.save()}>
       <h2>{title}</h2>
