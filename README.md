@@ -75,6 +75,7 @@ Its sizes have to be in range, its lists have to agree, and no two parts may hav
 - All tabs share one board. One that slept through another's save catches up when it's shown. If it's
   edited before that, the edit is turned down, with a warning. A form closes if another tab changes
   the parts, their connections or the pairs.
+- If the browser's copy of the board can't be read, the page says so and offers it as a download.
 - If a file gives two arrangements one name, the later is renamed, as in "Try 1 copy 1". If it lists a
   close pair twice, the tighter limit is kept.
 - The shading's squares are 2.5 mm for each 100 mm, or part of that, of the board's longer side.

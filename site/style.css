@@ -5,6 +5,7 @@
 :root { --bench: #0a0f12; --gold: #edc565; --good: #6fdca4; --bad: #ff7b7b; --font-size: 14px; }
 
 .app { display: flex; flex-direction: column; height: 100dvh; }
+.app > .alert { align-items: center; margin: 0; border-radius: 0; }
 .app > main { flex: 1; min-height: 0; display: grid; grid-template-columns: 20rem minmax(0, 1fr) 20rem; }
 
 .panel { display: flex; flex-direction: column; gap: 1.2rem; padding: 0.9rem; overflow-y: auto; background: var(--card); }

@@ -5,6 +5,7 @@ import widgets/tooltips
 import ./state/commands
 import ./state/dialogs
 import ./state/files
+import ./state/project
 import ./views/advice { Problems, Suggestions }
 import ./views/comparison { Comparison }
 import ./views/design_panel { DesignPanel }
@@ -24,6 +25,7 @@ view Page() {
     on.keydown={if @listener.press(event, commands.available) is some(id) { commands.run(id) }}
   >
     <TopBar/>
+    if project.is_unreadable { <UnreadableNotice/> }
     <main on.drop={if event.files.first() is some(file) { files.open_design(file) }}>
       <DesignPanel/>
       <Stage/>
@@ -38,6 +40,13 @@ view Page() {
     <toasts.ToastList/>
     <tooltips.Tooltips/>
   </div>
+}
+
+view UnreadableNotice() {
+  <p class="alert warning" role="alert">
+    "The board that was saved in this browser can't be read, so this is the example. Your next edit takes its place. "
+    <button on.click={files.download_unreadable()}>"Download it"</button>
+  </p>
 }
 
 view OpenDialog() {

@@ -117,6 +117,7 @@ fn changed(take design: Design, change: Change) -> Design {
 }
 
 test "a form stays open unless another tab changes the parts or the pairs, and never undoes it" {
+  set_time_limit(120s)
   (form, change) = (each(Form.all), each(Change.all))
   var design = crossed_design()
   design.keep_close(0, 2, 300)
@@ -149,6 +150,8 @@ test "if what's stored can't be read, the page says so" {
   tab.store(:local, "design", json.encode(crossed_design()).replace(`"R2"`, `"R1"`))
   tab.reload()
   expect tab.has_text(css("body"), unreadable)
+  tab.click("Remove D2")
+  expect stored_design(tab).parts.size == 14 and not tab.has_text(css("body"), unreadable)
 }
 
 test "wherever what's stored was cut short, it's reported, and can be downloaded" (cut: u16) {

@@ -20,6 +20,10 @@ pub fn download_positions() {
 
 pub fn download_design() { download(json.encode(project.design), ".json") }
 
+pub fn download_unreadable() {
+  Files.download(File([project.stored_text() else return], "Unreadable design.json"))
+}
+
 pub action open_design(file: File) {
   queue if running
 

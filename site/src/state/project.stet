@@ -9,8 +9,10 @@ import ../rules/examples
 import ../rules/problems { problems_of }
 import ../rules/wiring { Circuit, Effort }
 
+const storage_key = "design"
+
 live store = storage.slot(
-  "design",
+  storage_key,
   examples.weather_badge(),
   from_text: read_design,
   on.outside_change: start_afresh(),
@@ -24,6 +26,11 @@ var gestures_begun = 0
 
 pub live saved = @store.value
 pub live design = @draft else @saved
+
+// If so, the example stands in for what's stored, until the next edit.
+pub live is_unreadable = @store.is_unreadable
+
+pub fn stored_text() -> Text? { Storage.get(:local, storage_key) }
 
 // No gesture changes a part or its connections, or moves one that's pinned.
 tested claim @design.parts == @saved.parts
