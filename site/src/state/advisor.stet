@@ -94,5 +94,7 @@ pub action tidy() {
     part = (part + 1) % count
   }
 
-  if project.finish_gesture() { toasts.show("Untangled. Undo takes it all back.", kind: :success) }
+  if project.finish_gesture() {
+    toasts.show("Untangled. Undo takes it all back.", kind: :success)
+  }
 }

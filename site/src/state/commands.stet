@@ -5,7 +5,16 @@ import ./hand
 import ./motion
 import ./project
 
-pub type Action = turn(Int) | flip | pin | nudge(Int, Int) | type_position | let_go | undo | redo | help
+pub type Action =
+  | turn(Int)
+  | flip
+  | pin
+  | nudge(Int, Int)
+  | type_position
+  | let_go
+  | undo
+  | redo
+  | help
 
 pub const all: List<Command<Action>> = [
   Command { id: :turn(1), label: "Turn left", keys: "r" },

@@ -56,7 +56,8 @@ pub fn drag(pointer: Int, to: Point, pixel: F64) {
   held = copy (@grip else return)
   if held.pointer != pointer { return }
   tremor = max(F64(grid / 2), tremor_pixels * pixel)
-  (across, up) = (steadied(to.x - held.pressed_at.x, tremor), steadied(to.y - held.pressed_at.y, tremor))
+  (across, up) =
+    (steadied(to.x - held.pressed_at.x, tremor), steadied(to.y - held.pressed_at.y, tremor))
   center = if across == 0 and up == 0 {
     held.center
   } else {

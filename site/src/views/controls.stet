@@ -41,7 +41,10 @@ pub view FormDialog(title: Str, mistake: Str, children: view(), on.save) {
   task close_if_outdated {
     run while @lists != @lists_at_first
 
-    toasts.show("The parts or pairs were changed elsewhere, so the form was closed.", kind: :warning)
+    toasts.show(
+      "The parts or pairs were changed elsewhere, so the form was closed.",
+      kind: :warning,
+    )
     dialogs.close()
   }
 

@@ -21,7 +21,9 @@ live width =
 live height =
   max(project.saved.board.height, project.saved.poses.map(it => it.y).max() else 0) + 2 * margin
 
-fn frame_on_screen() -> page.Rect { page.rect("#drawing") else panic("the drawing is on the page") }
+fn frame_on_screen() -> page.Rect {
+  page.rect("#drawing") else panic("the drawing is on the page")
+}
 
 fn pixel_size() -> F64 { F64(@width) / frame_on_screen().width }
 

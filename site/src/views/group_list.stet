@@ -25,11 +25,19 @@ pub view GroupList() {
         "Nothing is connected. Pins that you put in a group are joined by threads."
       </p>
     }
-    <ul class="rows" tabindex="-1" on.pointerleave={hand.light_group(none)} on.focusout={hand.light_group(none)}>
+    <ul
+      class="rows"
+      tabindex="-1"
+      on.pointerleave={hand.light_group(none)}
+      on.focusout={hand.light_group(none)}
+    >
       for i, group in @groups {
         threads = project.threads.filter(thread => thread.group == i)
         length = millimeters.rounded(threads.sum(thread => thread.length()))
-        <li on.pointerenter={hand.light_group(group.name)} on.focusin={hand.light_group(group.name)}>
+        <li
+          on.pointerenter={hand.light_group(group.name)}
+          on.focusin={hand.light_group(group.name)}
+        >
           <div class="item">
             <span
               class="strand"

@@ -1,7 +1,9 @@
 // The form that adds a part or changes one, with a picture that follows what's typed.
 import ../rules/millimeters { Millimeters }
 import ../rules/part { Kind, Part, Pin, PinLayout }
-import ../rules/part_entry { free_pose, lost_connections, read_name, read_pins, unused_name, write_pins }
+import ../rules/part_entry {
+  free_pose, lost_connections, read_name, read_pins, unused_name, write_pins,
+}
 import ../rules/pose { Pose }
 import ../state/dialogs
 import ../state/hand
@@ -35,8 +37,13 @@ pub view PartDialog(index: Size?) {
   live taken = project.parts.map(part => part.name).filter(other => other != @original.name)
   live usual_name = unused_name(@kind.prefix, @taken)
   live pins: List<Pin> = read_pins(@typed_pins, @original.pins) catch _ { [] }
-  live lost: List<Text> =
-    lost_connections(@original.pins, read_pins(@typed_pins, @original.pins)) catch _ { [] }
+  live lost: List<Text> = lost_connections(
+    @original.pins,
+    read_pins(@typed_pins, @original.pins),
+  ) catch _ {
+    []
+  }
+
   live sketch = Part {
     ..@original,
     description: @description.trim(),

@@ -6,8 +6,8 @@ import ../state/hand
 import ../state/project
 import ./controls { LengthField, Tool }
 
-// A mouse's press saves the position that's being typed, but a finger's doesn't, and a new selection
-// would take the field away. So that touch only leaves the field, and this returns true.
+// A mouse's press saves the position that's being typed, but a finger's doesn't, and a new
+// selection would take the field away. So that touch only leaves the field, and this returns true.
 pub fn ends_typing(press: PointerEvent) -> Bool {
   is_typing = Window.find("#selection input", "id").any(((_, is_focused)) => is_focused)
   if not is_typing or not (press.touch or press.pen) { return false }
