@@ -45,6 +45,9 @@ pub fn Design.place(edit self, part: Size, pose: Pose) {
 pub fn Design.add_part(edit self, part: Part, pose: Pose) {
   claim @parts == old @parts + [part] and @poses == old @poses + [pose]
   claim @board == old @board and @close_pairs == old @close_pairs
+  claim @kept.size == old @kept.size and every k, was in old @kept {
+    @kept[k].name == was.name and @kept[k].poses == was.poses + [pose]
+  }
 
   kept = @kept.map(it => Arrangement { name: it.name, poses: it.poses + [pose] })
 
@@ -69,6 +72,8 @@ pub fn Design.remove_part(edit self, part: Size) {
       and @poses[i] == (old @poses)[was]
       and every k, arrangement in @kept { arrangement.poses[i] == (old @kept)[k].poses[was] }
   }
+
+  claim @board == old @board and @kept.map(it => it.name) == (old @kept).map(it => it.name)
 
   // Their pairs are still between the same parts.
   claim @close_pairs.size
@@ -110,6 +115,11 @@ fn ClosePair.renumbered_without(self, removed: Size) -> ClosePair {
 // If the two parts are a pair already, this replaces their limit.
 pub fn Design.keep_close(edit self, one: Size, other: Size, max_gap: Length) {
   require one != other
+  claim identical(self, Design { ..old self, close_pairs: @close_pairs })
+  claim @close_pairs.has(ClosePair { first: min(one, other), second: max(one, other), max_gap })
+  claim every was in old @close_pairs {
+    @close_pairs.has(was) or (was.first == min(one, other) and was.second == max(one, other))
+  }
 
   pair = ClosePair { first: min(one, other), second: max(one, other), max_gap }
   match @close_pairs.find_where(it => it.first == pair.first and it.second == pair.second) {

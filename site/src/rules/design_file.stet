@@ -8,6 +8,14 @@ import ./ranking { has_distinct_names }
 pub fn read_design(text: Str) -> Design? {
   claim if result is some(design) { has_distinct_names(design.kept) }
 
+  // Nothing else is mended, and no design is refused.
+  claim match json.try_decode<Design>(text) {
+    some(saved) => result is some(design)
+      and (design.board, design.parts, design.poses) == (saved.board, saved.parts, saved.poses)
+      and design.kept.map(it => it.poses) == saved.kept.map(it => it.poses)
+    none => result is none
+  }
+
   design = try json.try_decode<Design>(text)
 
   // allow(slow-guard): This runs once for each design that's read.

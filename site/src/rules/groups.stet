@@ -100,6 +100,13 @@ spec fn is_regrouped(
   if members.has(ref) { now == name } else if was == replaced { now is none } else { now == was }
 }
 
+// Whether it's the same part with the same pins, whatever groups they're in.
+spec fn is_same_but_for_groups(was: Part, now: Part) -> Bool {
+  now == Part { ..was, pins: now.pins }
+    and now.pins.size == was.pins.size
+    and every i, pin in was.pins { now.pins[i].name == pin.name }
+}
+
 // Makes exactly `members` the group `name`, in place of any group that's `replaced`. A pin that was
 // in another group leaves it.
 pub fn regrouped(
@@ -109,6 +116,7 @@ pub fn regrouped(
   members: [PinRef],
 ) -> List<Part> {
   claim result.size == (old parts).size
+  claim every i, was in old parts { is_same_but_for_groups(was, result[i]) }
   claim every ref: PinRef {
     if is_pin(ref, old parts) {
       is_pin(ref, result) and is_regrouped(ref, old parts, result, replaced, name, members)
@@ -121,6 +129,7 @@ pub fn regrouped(
       is_regrouped(done, old parts, parts, replaced, name, members)
     }
 
+    invariant every i, was in old parts { is_same_but_for_groups(was, parts[i]) }
     invariant every left in refs[at..] {
       parts[left.part].pins[left.pin] == (old parts)[left.part].pins[left.pin]
     }
