@@ -33,7 +33,7 @@ None says what the page draws, or that a control calls the right function. Page 
 |-|-|-|
 | Moving or flipping a part never changes which pins connect. | Placing or dragging a part, taking a suggestion and going back to an arrangement change no part's pins or groups, and move no pinned part. | That the page's gestures do no more than that, in generated sessions. |
 | Each group is drawn with exactly one line fewer than its pins. | Each connected pin is listed once, in the group that it names. A group gets that many threads, which join up all of its pins. None is repeated, goes from a pin to itself or touches another group's pin. Each runs from the middle of one pad to the middle of the other. | Where pads are on a part, beyond being inside it, and that the browser draws them where the threads end. |
-| That tree is the shortest. | For any length, no other tree on those pads has fewer lines that are longer than that. | The last step, from there to the least total, by trying every tree for up to six pins. |
+| That tree is the shortest. | No other tree on those pads has a smaller total length, however finely the lines are measured. | The length that's shown, which rounds each line to 0.01 mm. |
 | A suggestion never moves a pinned part, overlaps parts on one side or enters a screw's clear area. | Each part that it changes is unpinned, and ends up on the board, clear of every screw and of every part on its side. It never adds a problem. | That the search finds any. |
 | A suggestion never pulls a close pair past its limit. | Each pair ends up within its limit, or if it was past that already, no further apart. | |
 | With Flips off, every part stays on its side. | No suggestion that the search returns changes a side, unless it was asked for flips. | That the page passes it the boxes that are ticked. |

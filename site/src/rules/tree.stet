@@ -40,8 +40,8 @@ pub spec fn is_long(link: Link, points: [Point], limit: Int) -> Bool {
     and squared_length(points[link.from], points[link.to]) > limit
 }
 
-// For any length, no other tree has fewer lines that are longer than that. So with their lines in
-// order of length, this one's are each no longer than the other's, and nor is their total.
+// For any length, no other tree has fewer lines that are longer than that. `has_least_total` shows
+// that none has a smaller total either.
 pub spec fn is_shortest(links: [Link], points: [Point]) -> Bool {
   every other: List<Link> {
     every limit: Int {

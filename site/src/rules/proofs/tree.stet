@@ -112,3 +112,59 @@ proof fn long_lines_enter_bands(
     long_lines_enter_bands(other, done - 1, points, limit, links, entered)
   }
 }
+
+spec fn square_of(link: Link, points: [Point]) -> Int {
+  claim result >= 0
+
+  (some(from), some(to)) = (points.get(link.from), points.get(link.to)) else return 0
+  squared_length(from, to)
+}
+
+// The square of a line of 10 km, which is far longer than any on a board.
+const longest_square = 1_000_000_000_000_000_000
+
+// No other tree's lines add up to less. `root` turns the square of a length into the length, to any
+// precision. All that matters is that it starts at 0 and never falls.
+pub proof fn has_least_total(links: [Link], other: [Link], points: [Point], root: fn(Int) -> Int) {
+  require is_shortest(links, points) and spans(other, points)
+  require every link in links + other { square_of(link, points) <= longest_square }
+  require root(0) == 0 and every square: Int { square < 0 or root(square) <= root(square + 1) }
+  claim links.sum(link => root(square_of(link, points)))
+    <= other.sum(link => root(square_of(link, points)))
+
+  capped_total_is_least(links, other, points, root, longest_square)
+}
+
+// The total, if no line counts for more than one whose square is `cap`.
+spec fn capped_total(links: [Link], points: [Point], root: fn(Int) -> Int, cap: Int) -> Int {
+  links.sum(link => root(min(square_of(link, points), cap)))
+}
+
+// Raising the cap by one adds the same to each line that's over it, and this tree has the fewest.
+proof fn capped_total_is_least(
+  links: [Link],
+  other: [Link],
+  points: [Point],
+  root: fn(Int) -> Int,
+  cap: Int,
+) {
+  require is_shortest(links, points) and spans(other, points) and cap >= 0
+  require root(0) == 0 and every square: Int { square < 0 or root(square) <= root(square + 1) }
+  claim capped_total(links, points, root, cap) <= capped_total(other, points, root, cap)
+
+  if cap > 0 {
+    capped_total_is_least(links, other, points, root, cap - 1)
+    raising_the_cap(links, points, root, cap - 1)
+    raising_the_cap(other, points, root, cap - 1)
+    prove long_count(links, points, cap - 1) <= long_count(other, points, cap - 1)
+  }
+}
+
+proof fn raising_the_cap(links: [Link], points: [Point], root: fn(Int) -> Int, cap: Int) {
+  require cap >= 0
+  claim capped_total(links, points, root, cap + 1)
+    == capped_total(links, points, root, cap)
+      + (root(cap + 1) - root(cap)) * long_count(links, points, cap)
+
+  if links.size > 0 { raising_the_cap(links[..links.size - 1], points, root, cap) }
+}
