@@ -129,7 +129,6 @@ pub fn regrouped(
       is_regrouped(done, old parts, parts, replaced, name, members)
     }
 
-    invariant every i, was in old parts { is_same_but_for_groups(was, parts[i]) }
     invariant every left in refs[at..] {
       parts[left.part].pins[left.pin] == (old parts)[left.part].pins[left.pin]
     }

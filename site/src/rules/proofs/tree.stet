@@ -156,7 +156,6 @@ proof fn capped_total_is_least(
     capped_total_is_least(links, other, points, root, cap - 1)
     raising_the_cap(links, points, root, cap - 1)
     raising_the_cap(other, points, root, cap - 1)
-    prove long_count(links, points, cap - 1) <= long_count(other, points, cap - 1)
   }
 }
 
