@@ -10,6 +10,19 @@ It's written in Stet, whose pages are experimental. It has only been tried in Ch
     stet prove          # proves the claims
     stet test           # runs the tests
 
+## Open questions for the owner
+
+1. **Should the search be better at moves?** The brief asks only for turns and swaps. Moves go to a
+   coarse grid, one part at a time, so Untangle can stop short in three ways. A close pair with a
+   tight limit can be stranded, since it's never moved as one. A limit under 0.5 mm is seldom met on
+   one side. A long strip, such as 300 by 10 mm, gets no moves at all. Dragging gets round each. The
+   alternative is to try spots beside a part's partner, and to move pairs together.
+2. **Should each tab have its own board?** They share one, so New or Open in one tab replaces it in
+   all, and only that tab can undo it. The alternative is a list of boards.
+3. **Should "Keep close" refuse two parts that are a pair already?** It replaces their limit.
+4. **Should "On all four edges" use every edge?** It fills them in turn, so 5, 6 or 9 pins leave the
+   top bare. Spreading them would move the pads in designs that are already saved.
+
 ## Using it
 
 1. **Describe the board** in the four lists: Parts, Connections, Pairs that must stay close, and the
@@ -32,23 +45,24 @@ None says what the page draws, or that a control calls the right function. Page 
 | Rule | Proved | Only tested |
 |-|-|-|
 | Moving or flipping a part never changes which pins connect. | Placing or dragging a part, taking a suggestion and going back to an arrangement change no part's pins or groups, and move no pinned part. | That the page's gestures do no more than that, in generated sessions. |
-| Each group is drawn with exactly one line fewer than its pins. | Each connected pin is listed once, in the group that it names. A group gets that many threads, which join up all of its pins. None is repeated, goes from a pin to itself or touches another group's pin. Each runs from the middle of one pad to the middle of the other. | Where pads are on a part, beyond being inside it, and that the browser draws them where the threads end. |
+| Each group is drawn with exactly one line fewer than its pins. | Each connected pin is listed once, in the group that it names. A group gets that many threads, which join up all of its pins. None is repeated, goes from a pin to itself or ends on another group's pin. Each runs from the middle of one pad to the middle of the other. | Where pads are on a part, beyond being inside it, and that the browser draws them where the threads end. |
 | That tree is the shortest. | No other tree on those pads has a smaller total length, however finely the lines are measured. | The length that's shown, which rounds each line to 0.01 mm. |
-| A suggestion never moves a pinned part, overlaps parts on one side or enters a screw's clear area. | Each part that it changes is unpinned, and ends up on the board, clear of every screw and of every part on its side. It never adds a problem. | That the search finds any. |
+| A suggestion never moves a pinned part, overlaps parts on one side or enters a screw's clear area. | Each part that it changes is unpinned, and ends up on the board, clear of every screw and of every part on its side. It never adds a problem. | That the search finds any. Its turns and swaps are compared with trying them all, on small boards. |
 | A suggestion never pulls a close pair past its limit. | Each pair ends up within its limit, or if it was past that already, no further apart. | |
 | With Flips off, every part stays on its side. | No suggestion that the search returns changes a side, unless it was asked for flips. | That the page passes it the boxes that are ticked. |
 | A suggestion does what it shows. | The steps that its preview draws, and the facts that its headline is made from, are the whole change. Taking it makes exactly that change, or none if a part has moved since or it's no longer safe. | The headline's words and distance, the preview's drawing, and that it saves what it says. |
-| Checks lists what's wrong. | It finds every overlap, part off the board, blocked screw and pair that's too far apart, and nothing else. | Their wording. |
+| Checks lists what's wrong. | It finds every overlap, part off the board, blocked screw and pair that's too far apart, and nothing else. | Their wording, and that each is listed only once. |
 | Kept arrangements are ranked, and can be gone back to. | Each is listed once, in order of problems and then effort. Pinned parts stay where they are now, and the rest go where they were. Keeping one, or reading a design, never leaves two of one name. | The figures that they're ranked by, and Forget. |
-| An edit leaves the rest alone. | Adding or removing a part keeps the others' pins, poses and pairs. Changing a group changes the group of no pin but its old and new members. | The forms, and changing a part's pins. |
+| An edit leaves the rest alone. | Adding or removing a part keeps the board, and the others' pins, poses and pairs, in the kept arrangements too. Changing a group changes nothing about the parts but the groups of its old and new members. Setting a pair's limit keeps the other pairs. | The forms, and changing a part's pins. |
+| A design that's opened is the one that was saved. | Any text that decodes as a design is accepted, with the same board, parts and poses, and the same poses in each arrangement. | Its close pairs and the arrangements' names, and that what's written decodes. |
 | The export has every part's position and side. | There's a row for each part, with its name, description, position, rotation and side. | The table and the CSV that are made from the rows. |
 
-The search itself isn't proved. Each suggestion is checked when it's made and again when it's taken,
+How well the search does isn't proved. Each suggestion is checked when it's made and again when it's taken,
 and what's proved is that this check allows exactly the safe changes. The claims judge that by the
 outlines in rules/outline.stet, which share no code with the check.
 
-The figures, the shading, undo, saving and interrupting Untangle are only tested. The shading is
-compared with a slow walk along each thread, on boards of any size.
+The figures, the shading, undo, saving, where a drag or a nudge ends and interrupting Untangle are
+only tested. The shading is compared with a slow walk along each thread, on boards of any size.
 
 A design that's read from a file or from storage is checked as the page runs, and so is each edit.
 Its sizes have to be in range, its lists have to agree, and no two parts may have the same name.
@@ -62,6 +76,7 @@ Its sizes have to be in range, its lists have to agree, and no two parts may hav
   and their number stays the same. The form warns of any connection that would go.
 - A drag keeps a part on the board, but a position that's typed may overhang the edge, and a click or
   a nudge doesn't pull it back in.
+- On a touch screen, a touch on the board while X or Y is being typed only saves it.
 - Any part can be pinned. It then can't be moved by hand either, or by going back to an arrangement.
 - Besides turns and swaps, the page suggests moves, and flips if you ask. One that mends a problem
   is offered even if it adds effort. The search is greedy, so Untangle may miss the best arrangement.
