@@ -64,11 +64,24 @@ test "after a missed save, any edit is turned down, and the tab catches up and c
 
 test "a tab that missed a save catches up when it's shown again" {
   tab = open_crossed()
+  tab.click("Remove R2")
   tab.hide()
   _ = miss_a_save(tab)
   tab.show()
   wait(1s)
+  expect tab.texts(css(".tag")) == ["J1", "R2"] and tab.is_disabled("Undo")
+}
+
+test "a tab that's shown again keeps its edits and its Undo, even if they couldn't be saved" {
+  tab = open_crossed()
+  tab.set_storage_full(each(false, true))
+  tab.click("Remove R1")
+  tab.hide()
+  tab.show()
+  wait(1s)
   expect tab.texts(css(".tag")) == ["J1", "R2"]
+  tab.click("Undo")
+  expect tab.texts(css(".tag")) == ["J1", "R1", "R2"]
 }
 
 test "while the storage is full, edits and Undo still work, and are saved once there's room" {
