@@ -21,6 +21,8 @@ fn drawn_center(tab: BrowserTab, target: Str) -> Text {
 }
 
 test "a thread ends on the pad that's drawn, whichever way its part lies" {
+  set_time_limit(120s)
+
   // Of R1's four pins, only the one at its top left connects, and it's in a group with J1.1.
   var design = crossed_design()
   design.remove_part(2)

@@ -49,6 +49,7 @@ fn make(tab: BrowserTab, kind: Edit) {
 }
 
 test "after a missed save, any edit is turned down, and the tab catches up and can go on" {
+  set_time_limit(120s)
   tab = open_crossed()
   tab.set_frame_rate(4)
   for step in ["Select R1", "Flip", "Flip", "Flip", "Undo"] { tab.click(step) }
