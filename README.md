@@ -10,19 +10,6 @@ It's written in Stet, whose pages are experimental. It has only been tried in Ch
     stet prove          # proves the claims
     stet test           # runs the tests
 
-## Open questions for the owner
-
-1. **Should the search be better at moves?** The brief asks only for turns and swaps. Moves go to a
-   coarse grid, one part at a time, so Untangle can stop short in three ways. A close pair with a
-   tight limit can be stranded, since it's never moved as one. A limit under 0.5 mm is seldom met on
-   one side. A long strip, such as 300 by 10 mm, gets no moves at all. Dragging gets round each. The
-   alternative is to try spots beside a part's partner, and to move pairs together.
-2. **Should each tab have its own board?** They share one, so New or Open in one tab replaces it in
-   all, and only that tab can undo it. The alternative is a list of boards.
-3. **Should "Keep close" refuse two parts that are a pair already?** It replaces their limit.
-4. **Should "On all four edges" use every edge?** It fills them in turn, so 5, 6 or 9 pins leave the
-   top bare. Spreading them would move the pads in designs that are already saved.
-
 ## Using it
 
 1. **Describe the board** in the four lists: Parts, Connections, Pairs that must stay close, and the
@@ -71,6 +58,8 @@ Its sizes have to be in range, its lists have to agree, and no two parts may hav
 
 - The board is a rectangle, from 10 to 500 mm each way. A part is a rectangle from 0.5 to 200 mm,
   with up to 144 evenly spaced pins. It turns by quarters, and takes up only its own side.
+- "On all four edges" fills the edges in turn, so 5, 6 or 9 pins leave the top one bare.
+- "Keep close" on two parts that are a pair already replaces their limit.
 - A screw's circle is kept clear on both sides. Touching isn't overlapping.
 - When a part's pins are retyped, a pin keeps its group by its name, or by its place if it's renamed
   and their number stays the same. The form warns of any connection that would go.
@@ -87,9 +76,10 @@ Its sizes have to be in range, its lists have to agree, and no two parts may hav
 - A swap between parts on opposite sides flips both, so it's only offered while Flips is ticked.
 - Any edit, a drag or Undo stops Untangle, and what it had done is one step. Another tab's save stops
   it too, and then what it had done is dropped.
-- All tabs share one board. One that slept through another's save catches up when it's shown. If it's
-  edited before that, the edit is turned down, with a warning. A form closes if another tab changes
-  the parts, their connections or the pairs.
+- All tabs share one board, so New or Open in one replaces it in all, and only that tab can undo it.
+  One that slept through another's save catches up when it's shown. If it's edited before that, the
+  edit is turned down, with a warning. A form closes if another tab changes the parts, their
+  connections or the pairs.
 - If the browser's copy of the board can't be read, the page says so and offers it as a download.
 - If a file gives two arrangements one name, the later is renamed, as in "Try 1 copy 1". If it lists a
   close pair twice, the tighter limit is kept.
