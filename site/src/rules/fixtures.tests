@@ -1,4 +1,4 @@
-import ./board { Board, Screw }
+import ./board { Board, BoardSize, Screw }
 import ./design { Design }
 import ./part { Part, Pin }
 import ./pose { Pose }
@@ -22,5 +22,19 @@ pub fn crossed_design() -> Design {
     },
     parts: [connector, two_pin_part("R1", "B", "A"), two_pin_part("R2", "B", none)],
     poses: [Pose { x: 500, y: 500 }, Pose { x: 500, y: 900 }, Pose { x: 2800, y: 500 }],
+  }
+}
+
+// It's 4 by 4 mm, and its pins are 1.5 mm to the left and the right of its center.
+pub fn square_part(name: Str, left: Text?, right: Text?) -> Part {
+  Part { ..two_pin_part(name, left, right), height: 400 }
+}
+
+// J1 is pinned, and group A joins its right pin to U1's left one.
+pub fn socket_and_chip(width: BoardSize, height: BoardSize, j1: Pose, u1: Pose) -> Design {
+  Design {
+    board: Board { name: "Test board", width, height },
+    parts: [Part { ..square_part("J1", none, "A"), is_pinned: true }, square_part("U1", "A", none)],
+    poses: [j1, u1],
   }
 }
