@@ -5,11 +5,11 @@ import ./geometry { Area, Point, distance, squared_distance }
 import ./pose { Pose, Turn }
 import ./problems { area_of, gap_of, problems_of }
 import ./proposal { Proposal, Step, Tactic }
+import ./spots { grid_spots }
 import ./suggestion { Gain, Suggestion }
 import ./wiring { Circuit, Effort }
 
 const shortlist_size = 12
-const spots_across = 30
 
 // The estimate can't see crossings, so it's a poor judge of swaps. As many of a part's swaps are
 // measured as this many comparisons allow, which on a board like the example is all of them.
@@ -65,16 +65,14 @@ pub fn Search.suggest(self, part: Size, tactics: [Tactic]) -> List<Suggestion> {
 
 fn Search.proposals(self, part: Size, tactic: Tactic) -> List<Proposal> {
   pose = @design.poses[part]
-  places: List<Pose> = match tactic {
+  place = match tactic {
     :swap => return @swaps(part)
-    :turn => [pose]
-    :flip => [pose.flipped()]
-    :move => @spots(pose)
+    :move => return @moves(part)
+    :turn => pose
+    :flip => pose.flipped()
   }
 
-  places
-    .flat_map(place => each_way_round(part, place))
-    .map(step => Proposal { tactic, steps: [step] })
+  each_way_round(part, place).map(step => Proposal { tactic, steps: [step] })
 }
 
 // The present turn comes first, so that it wins a tie.
@@ -98,14 +96,13 @@ fn Search.swaps(self, part: Size) -> List<Proposal> {
   found
 }
 
-fn Search.spots(self, pose: Pose) -> List<Pose> {
-  board = @design.board
-  spacing = (max(board.width, board.height) / spots_across).round_up(50)
-  var found = List<Pose>()
-  for column in 1..=board.width / spacing {
-    for row in 1..=board.height / spacing {
-      spot = Pose { ..pose, x: column * spacing, y: row * spacing }
-      if spot != pose { found.push(spot) }
+fn Search.moves(self, part: Size) -> List<Proposal> {
+  var found = List<Proposal>()
+  for step in each_way_round(part, @design.poses[part]) {
+    for spot in grid_spots(@design.board, @design.parts[part].area(step.pose)) {
+      if spot == step.pose.center() { continue }
+      pose = Pose { ..step.pose, x: spot.x, y: spot.y }
+      found.push(Proposal { tactic: :move, steps: [Step { part, pose }] })
     }
   }
 
