@@ -1,7 +1,10 @@
 // Moves have to be found wherever there's plainly room for them.
-import ./board { BoardSize }
+import random
+import ./board { BoardSize, Screw }
 import ./design { Design }
-import ./fixtures { socket_and_chip }
+import ./fixtures { socket_and_chip, square_part }
+import ./geometry { Length }
+import ./part { Part }
 import ./pose { Pose }
 import ./problems { area_of, problems_of }
 import ./proposal { Tactic }
@@ -35,7 +38,85 @@ test "on a board of any shape, a part of any size that fits is brought to its co
   (design.parts[1].width, design.parts[1].height) = (2 * half, 2 * half)
 
   after = untangled(design)
-  gap = area_of(after, after.poses, 0).gap_to(area_of(after, after.poses, 1))
-  expect gap <= 100 + min(shorter / 2, longer / 15)
+  expect gap_between(after, 0, 1) <= 100 + min(shorter / 2, longer / 15)
   expect problems_of(after, after.poses).is_empty()
+}
+
+fn gap_between(design: Design, one: Size, other: Size) -> Int {
+  area_of(design, design.poses, one).gap_to(area_of(design, design.poses, other))
+}
+
+// U1 is beside the pinned J1 and within the limit, on a board with odd sizes and nothing else.
+fn side_by_side(limit: Length, seed: u32) -> Design {
+  var rng = random.new(seed)
+  var design = socket_and_chip(6000, 4000, Pose { x: 3000, y: 2000 }, Pose { x: 0, y: 0 })
+  design.keep_close(0, 1, limit)
+  loop {
+    for edit part in design.parts {
+      (part.width, part.height) = (50 + rng.below(900), 50 + rng.below(900))
+    }
+
+    design.place(1, design.poses[1].turned(rng.below(4)))
+    (fixed, free) = (area_of(design, design.poses, 0), area_of(design, design.poses, 1))
+    (across, up) = ((fixed.width + free.width + 1) / 2, (fixed.height + free.height + 1) / 2)
+    gap = if limit < 50 { rng.below(limit + 1) } else { 49 + rng.below(min(limit, 300) - 48) }
+    way = 2 * rng.below(2) - 1
+    (x, y) = if rng.chance(0.5) {
+      (way * (across + gap), rng.below(2 * up) - up)
+    } else {
+      (rng.below(2 * across) - across, way * (up + gap))
+    }
+
+    design.place(1, Pose { ..design.poses[1], x: 3000 + x, y: 2000 + y })
+    if (if limit < 50 { 0 } else { min(limit, 51) }) <= gap_between(design, 0, 1) <= limit {
+      return design
+    }
+  }
+}
+
+// Strews screws and pinned parts round the middle, wherever they leave U1 the room that it has.
+fn hemmed_in(take design: Design, seed: u32) -> Design {
+  var rng = random.new(seed)
+  kept_clear = area_of(design, design.poses, 1)
+  for number in 0..60 {
+    (x, y) = (1500 + rng.below(3000), 500 + rng.below(3000))
+    if number % 10 == 0 {
+      screw = Screw { x, y, clear_diameter: 100 + rng.below(900) }
+      if not screw.is_blocked_by(kept_clear) { design.board.screws.push(screw) }
+      continue
+    }
+
+    (width, height) = (50 + rng.below(900), 50 + rng.below(900))
+    part = Part { ..square_part("B{number}", none, none), width, height, is_pinned: true }
+    if part.area(Pose { x, y }).gap_to(kept_clear) > 71 { design.add_part(part, Pose { x, y }) }
+  }
+
+  design
+}
+
+fn expect_limit_met(limit: Length, seed: u32) {
+  var design = hemmed_in(side_by_side(limit, seed), seed)
+  design.place(1, Pose { x: 5500, y: 3500 })
+  after = untangled(design, [:move])
+  expect gap_between(after, 0, 1) <= limit
+
+  // Only a tight limit outranks the usual room, and only between its own two parts.
+  if after.poses != design.poses {
+    for other in 0..after.parts.size {
+      if other != 1 and (other != 0 or limit >= 50) { expect gap_between(after, 1, other) >= 50 }
+    }
+  }
+}
+
+type TightLimit = Int where 0 <= it <= 100
+
+test "if there's one pocket beside a part's partner, a tight limit is met" (
+  limit: TightLimit,
+  seed: u32,
+) {
+  expect_limit_met(limit, seed)
+}
+
+test "so is any other limit that the form accepts" (limit: Length, seed: u32) {
+  expect_limit_met(limit, seed)
 }
