@@ -11,6 +11,11 @@ import ./pose { Pose }
 // Two parts, by their places in the list, whose edges should be at most `max_gap` apart.
 pub data ClosePair { first: Size, second: Size, max_gap: Length }
 
+// The pair's other part, if this is one of them.
+pub fn ClosePair.partner_of(self, part: Size) -> Size? {
+  if part == @first { @second } else if part == @second { @first } else { none }
+}
+
 // Poses that were set aside, to compare with others.
 pub data Arrangement { name: Text, poses: List<Pose> }
 

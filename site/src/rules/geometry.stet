@@ -29,6 +29,11 @@ pub fn distance(a: Point, b: Point) -> Int {
   F64(squared_distance(a, b)).sqrt().round().to_int() else panic("a distance is finite")
 }
 
+// Half of the extra goes on each side.
+pub fn Area.grown_by(self, extra: Int) -> Area {
+  Area { ..self, width: @width + extra, height: @height + extra }
+}
+
 // Areas that only touch don't overlap.
 pub fn Area.overlaps(self, other: Area) -> Bool {
   2 * (@center.x - other.center.x).abs() < @width + other.width

@@ -30,6 +30,8 @@ pub fn Proposal.applied_to(self, poses: [Pose]) -> List<Pose> {
   after
 }
 
+pub fn Proposal.takes(self, part: Size) -> Bool { @steps.any(step => step.part == part) }
+
 // Whether it takes any part to the other side, as a swap may.
 pub fn Proposal.flips(self, poses: [Pose]) -> Bool {
   @steps.any(step => step.pose.side != poses[step.part].side)

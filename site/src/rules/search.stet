@@ -1,11 +1,12 @@
 // Looks for a better place for one part at a time. Many proposals are ranked by a quick estimate,
 // and only the most promising are threaded and measured in full.
 import ./design { ClosePair, Design }
-import ./geometry { Area, Point, distance, squared_distance }
+import ./geometry { Point, distance, squared_distance }
+import ./moves { moves_of }
 import ./pose { Pose, Turn }
 import ./problems { area_of, gap_of, problems_of }
 import ./proposal { Proposal, Step, Tactic }
-import ./spots { grid_spots }
+import ./room { least_room, usual_room }
 import ./suggestion { Gain, Suggestion }
 import ./wiring { Circuit, Effort }
 
@@ -15,11 +16,7 @@ const shortlist_size = 12
 // measured as this many comparisons allow, which on a board like the example is all of them.
 const comparisons_for_swaps = 500_000
 
-// A suggestion leaves this much space between parts, unless it turns or swaps them where there was
-// less already.
-const elbow_room = 50
-
-// It has to save this much to be offered.
+// A suggestion has to save this much to be offered.
 const least_saving = 100
 
 // What's known about a design before anything is moved.
@@ -67,7 +64,7 @@ fn Search.proposals(self, part: Size, tactic: Tactic) -> List<Proposal> {
   pose = @design.poses[part]
   place = match tactic {
     :swap => return @swaps(part)
-    :move => return @moves(part)
+    :move => return moves_of(@design, part)
     :turn => pose
     :flip => pose.flipped()
   }
@@ -96,27 +93,16 @@ fn Search.swaps(self, part: Size) -> List<Proposal> {
   found
 }
 
-fn Search.moves(self, part: Size) -> List<Proposal> {
-  var found = List<Proposal>()
-  for step in each_way_round(part, @design.poses[part]) {
-    for spot in grid_spots(@design.board, @design.parts[part].area(step.pose)) {
-      if spot == step.pose.center() { continue }
-      pose = Pose { ..step.pose, x: spot.x, y: spot.y }
-      found.push(Proposal { tactic: :move, steps: [Step { part, pose }] })
-    }
-  }
-
-  found
-}
-
+// Those that leave the fewest pairs too far apart come first, as they do among the gains.
 fn Search.shortlist(self, proposals: [Proposal], most: Int) -> List<Proposal> {
   claim every proposal in result { proposals.has(proposal) }
 
-  var ranked = List<(Int, Size)>(), poses = copy @design.poses
+  var ranked = List<((Int, Int), Size)>(), poses = copy @design.poses
   for index, proposal in proposals {
     for step in proposal.steps { poses[step.part] = step.pose }
-    if proposal.steps.all(step => @has_room(proposal, poses, step.part)) {
-      ranked.push((proposal.steps.sum(step => @estimate(poses, step.part)), index))
+    if @pairs_mended(proposal, poses) is some(mended)
+        and proposal.steps.all(step => @has_room(proposal, poses, step.part)) {
+      ranked.push(((-mended, proposal.steps.sum(step => @estimate(poses, step.part))), index))
     }
 
     for step in proposal.steps { poses[step.part] = @design.poses[step.part] }
@@ -127,15 +113,30 @@ fn Search.shortlist(self, proposals: [Proposal], most: Int) -> List<Proposal> {
   ranked.map(entry => proposals[entry.1])
 }
 
+// It's none if any pair is pulled past its limit, or further past it.
+fn Search.pairs_mended(self, proposal: Proposal, poses: [Pose]) -> Int? {
+  var mended = 0
+  for pair in @design.close_pairs {
+    if not proposal.takes(pair.first) and not proposal.takes(pair.second) { continue }
+    (before, after) = (@excess(@design.poses, pair), @excess(poses, pair))
+    if after > before { return none }
+    if before > 0 and after == 0 { mended += 1 }
+  }
+
+  mended
+}
+
+// A turn or a swap needs no more room than there was.
 fn Search.has_room(self, proposal: Proposal, poses: [Pose], part: Size) -> Bool {
   area = area_of(@design, poses, part)
-  padded = Area { ..area, width: area.width + 2 * elbow_room, height: area.height + 2 * elbow_room }
+  padded = area.grown_by(usual_room)
   @design.board.holds(area)
     and not @design.board.screws.any(screw => screw.is_blocked_by(area))
     and poses.size.all_below(other => {
-      other == part
-        or poses[other].side != poses[part].side
-        or not padded.overlaps(area_of(@design, poses, other))
+      if other == part or poses[other].side != poses[part].side { return true }
+      neighbor = area_of(@design, poses, other)
+      not padded.overlaps(neighbor)
+        or not area.grown_by(least_room(@design, part, other)).overlaps(neighbor)
         or @is_no_tighter(proposal, poses, part, other)
     })
 }
@@ -191,7 +192,6 @@ fn Search.judge(self, proposal: Proposal) -> Suggestion? {
 
   poses = proposal.applied_to(@design.poses)
   approaches = @design.close_pairs.map(pair => @excess(@design.poses, pair) - @excess(poses, pair))
-  if approaches.any(approach => approach < 0) { return none }
   gain = Gain {
     problems: @problem_count - problems_of(@design, poses).size,
     closeness: approaches.sum(),
