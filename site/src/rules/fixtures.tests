@@ -38,3 +38,19 @@ pub fn socket_and_chip(width: BoardSize, height: BoardSize, j1: Pose, u1: Pose) 
     poses: [j1, u1],
   }
 }
+
+// The parts are 0.5 mm apart in a row that ends at (54.5, 20), far from J1. Each is joined to the
+// one before it, and kept within 1 mm of it unless that's J1.
+pub fn stranded_row(names: [Str]) -> Design {
+  var design = Design { board: Board { name: "Test board", width: 6000, height: 4000 } }
+  socket = Part { ..square_part("J1", none, "0"), is_pinned: true }
+  design.add_part(socket, Pose { x: 500, y: 2000 })
+  for i, name in names {
+    to_come = names.size - 1 - i
+    part = square_part(name, "{i}", if to_come == 0 { none } else { "{i + 1}" })
+    design.add_part(part, Pose { x: 5450 - 450 * to_come, y: 2000 })
+    if i > 0 { design.keep_close(i, i + 1, 100) }
+  }
+
+  design
+}
