@@ -120,3 +120,47 @@ test "if there's one pocket beside a part's partner, a tight limit is met" (
 test "so is any other limit that the form accepts" (limit: Length, seed: u32) {
   expect_limit_met(limit, seed)
 }
+
+type ClusterSize = Int where 2 <= it <= 6
+
+// Parts of odd sizes, lying any way in a row far from J1, and joined to it by the one at `joined`.
+// Each is tied to an earlier one by a limit that it only just meets.
+fn far_cluster(size: ClusterSize, joined: Size, seed: u32) -> Design {
+  var rng = random.new(seed)
+  var design = socket_and_chip(12_000, 8000, Pose { x: 500, y: 4000 }, Pose { x: 0, y: 0 })
+  design.remove_part(1)
+  for number in 1..=size {
+    part = Part {
+      ..square_part("U{number}", if number == joined { "A" } else { none }, none),
+      width: 200 + rng.below(300),
+      height: 200 + rng.below(300),
+    }
+
+    pose = Pose { x: 8000 + 550 * number, y: 1000 + rng.below(300) }.turned(rng.below(4))
+    design.add_part(part, if rng.chance(0.3) { pose.flipped() } else { pose })
+    if number > 1 {
+      partner = 1 + rng.below(number - 1)
+      design.keep_close(partner, number, gap_between(design, partner, number))
+    }
+  }
+
+  design
+}
+
+test "any cluster is brought to its connection" (size: ClusterSize, seed: u32) {
+  joined = 1 + seed % size
+  after = untangled(far_cluster(size, joined, seed))
+  expect gap_between(after, 0, joined) <= 1000 and problems_of(after, after.poses).is_empty()
+}
+
+test "any cluster is brought within a tight limit of a pinned part" (
+  size: ClusterSize,
+  limit: TightLimit,
+  seed: u32,
+) {
+  // The row's last part has room beyond it. An odd size might not be able to touch J1 exactly.
+  var design = far_cluster(size, 1, seed)
+  design.keep_close(0, size, max(1, limit))
+  after = untangled(design)
+  expect problems_of(after, after.poses).is_empty() and after.poses[0] == design.poses[0]
+}
