@@ -51,6 +51,11 @@ pub fn Pose.place(self, offset: Point) -> Point {
   }
 }
 
+// How far its center is from the pivot's, once it has been turned round that.
+pub fn Pose.offset_from(self, pivot: Pose, quarters: Int) -> Point {
+  Pose { x: 0, y: 0 }.turned(quarters).place(Point { x: @x - pivot.x, y: @y - pivot.y })
+}
+
 test "a pin goes round counterclockwise, and is mirrored on the bottom" {
   (pose, pin) = (Pose { x: 100, y: 200 }, Point { x: 30, y: 10 })
   expect pose.place(pin) == Point { x: 130, y: 210 }

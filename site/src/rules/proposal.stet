@@ -1,6 +1,6 @@
 // A change that the search puts forward, and what it amounts to in the engineer's terms.
-import ./geometry { Segment }
-import ./pose { Pose, Side }
+import ./geometry { Point, Segment }
+import ./pose { Pose, Side, cosine, sine }
 
 pub table Tactic | label: Str {
   turn           | "Turns"
@@ -11,7 +11,8 @@ pub table Tactic | label: Str {
 
 pub data Step { part: Size, pose: Pose }
 
-// A swap has two steps, and the other tactics have one. The preview draws each step.
+// A swap has two steps, and a move has one for each part that goes, in the parts' order. A turn or a
+// flip has one. The preview draws each step.
 pub data Proposal { tactic: Tactic, steps: List<Step> }
 
 pub spec fn leads_to(proposal: Proposal, before: [Pose], after: [Pose]) -> Bool {
@@ -43,11 +44,13 @@ pub table Direction | degrees: Int {
   right             | 270
 }
 
-// All that a suggestion's headline says. `turns` is whether a part is turned as well.
+// All that a suggestion's headline says. `turns` is whether a part is turned as well. A cluster's
+// `way` is that of its first part.
 pub type Summary =
   | turn(part: Size, direction: Direction)
   | swap(one: Size, other: Size, flips: Bool, turns: Bool)
   | move(part: Size, way: Segment, turns: Bool)
+  | move_cluster(parts: List<Size>, way: Segment, turns: Bool)
   | flip(part: Size, side: Side, turns: Bool)
 
 // The summary says what happens to the parts that it names, and nothing happens to any other.
@@ -63,10 +66,15 @@ pub spec fn tells_all(summary: Summary, before: [Pose], after: [Pose]) -> Bool {
       and flips == (after[one].side != before[one].side)
       and turns == (after[one].turn != before[one].turn or after[other].turn != before[other].turn)
     :move(part, way, turns) => changes_only(part, part, before, after)
-      and (way.from.x, way.from.y) == (before[part].x, before[part].y)
-      and (way.to.x, way.to.y) == (after[part].x, after[part].y)
-      and after[part].side == before[part].side
-      and turns == (after[part].turn != before[part].turn)
+      and is_moved(before[part], after[part], way, turns)
+    :move_cluster(parts, way, turns) => parts.size >= 2
+      and (every i in 1..parts.size { parts[i - 1] < parts[i] })
+      and (every part in parts { part < before.size })
+      and (every part in 0..before.size { parts.has(part) or after[part] == before[part] })
+      and is_moved(before[parts[0]], after[parts[0]], way, turns)
+      and every part in parts {
+        seen_from(after[parts[0]], after[part]) == seen_from(before[parts[0]], before[part])
+      }
     :flip(part, side, turns) => changes_only(part, part, before, after)
       and side != before[part].side
       and is_same_place(Pose { ..before[part], side }, after[part])
@@ -85,19 +93,39 @@ spec fn is_same_place(one: Pose, other: Pose) -> Bool {
   one.x == other.x and one.y == other.y and one.side == other.side
 }
 
+spec fn is_moved(was: Pose, now: Pose, way: Segment, turns: Bool) -> Bool {
+  (way.from.x, way.from.y) == (was.x, was.y)
+    and (way.to.x, way.to.y) == (now.x, now.y)
+    and now.side == was.side
+    and turns == (now.turn != was.turn)
+}
+
+// A pose as it's seen from a part that faces along its own x axis: how far ahead it is, how far to
+// the left, how it's turned and its side.
+spec fn seen_from(origin: Pose, pose: Pose) -> (Int, Int, Int, Side) {
+  (across, up) = (pose.x - origin.x, pose.y - origin.y)
+  (
+    across * cosine(origin.turn) + up * sine(origin.turn),
+    up * cosine(origin.turn) - across * sine(origin.turn),
+    (pose.turn.degrees - origin.turn.degrees + 360) % 360,
+    pose.side,
+  )
+}
+
 // Whether its steps are the kind of change that its tactic names.
 pub spec fn is_as_named(proposal: Proposal, poses: [Pose]) -> Bool {
   steps = proposal.steps
-  if steps.size != (if proposal.tactic == :swap { 2 } else { 1 }) { return false }
-  if any step in steps { step.part >= poses.size } { return false }
+  if steps.is_empty() or any step in steps { step.part >= poses.size } { return false }
   (was, now) = (poses[steps[0].part], steps[0].pose)
   match proposal.tactic {
-    :turn => is_same_place(was, now) and now.turn != was.turn
-    :swap => steps[0].part != steps[1].part
+    :turn => steps.size == 1 and is_same_place(was, now) and now.turn != was.turn
+    :swap => steps.size == 2
+      and steps[0].part != steps[1].part
       and is_same_place(now, poses[steps[1].part])
       and is_same_place(was, steps[1].pose)
-    :move => now.side == was.side
-    :flip => now.x == was.x and now.y == was.y and now.side != was.side
+    :move => (every i in 1..steps.size { steps[i - 1].part < steps[i].part })
+      and every step in steps { seen_from(now, step.pose) == seen_from(was, poses[step.part]) }
+    :flip => steps.size == 1 and now.x == was.x and now.y == was.y and now.side != was.side
   }
 }
 
@@ -117,15 +145,34 @@ pub fn Proposal.summary(self, poses: [Pose]) -> Summary? {
     return Summary.swap(part, second.part, @flips(poses), turns or second.pose.turn != there.turn)
   }
 
+  if @tactic == :move {
+    if not @is_one_piece(poses) { return none }
+    way = Segment { from: was.center(), to: now.center() }
+    if @steps.size == 1 { return Summary.move(part, way, turns) }
+    return Summary.move_cluster(@steps.map(step => step.part), way, turns)
+  }
+
   if @steps.size != 1 { return none }
   match @tactic {
     :turn if turns and now.is_at(was) => {
       Summary.turn(part, Direction.all[(Int(now.turn) - Int(was.turn)).floor_mod(4) - 1])
     }
-    :move if now.side == was.side => {
-      Summary.move(part, Segment { from: was.center(), to: now.center() }, turns)
-    }
     :flip if now.is_at(was.flipped()) => Summary.flip(part, now.side, turns)
     else => none
   }
+}
+
+// Whether every part is carried along with the first, and turned round it as far as that turns.
+fn Proposal.is_one_piece(self, poses: [Pose]) -> Bool {
+  require @steps.size > 0 and @steps[0].part < poses.size
+
+  (was, now) = (poses[@steps[0].part], @steps[0].pose)
+  quarters = Int(now.turn) - Int(was.turn)
+  (@steps.size - 1).all_below(i => @steps[i].part < @steps[i + 1].part) and @steps.all(step => {
+    pose = poses.get(step.part) else return false
+    offset = pose.offset_from(was, quarters)
+    step.pose.center() == Point { x: now.x + offset.x, y: now.y + offset.y }
+      and step.pose.turn == pose.turned(quarters).turn
+      and step.pose.side == pose.side
+  })
 }

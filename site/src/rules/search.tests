@@ -1,7 +1,7 @@
 import random
 import ./board { Board, BoardSize, Screw }
 import ./examples
-import ./fixtures { crossed_design }
+import ./fixtures { crossed_design, stranded_row }
 import ./part { Part, Pin, PinLayout }
 
 test "a part that faces the wrong way is turned round" {
@@ -60,6 +60,28 @@ test "the check lets a close pair reach its limit, and one that's past it go no 
     var design = crossed_design()
     design.keep_close(0, 2, max_gap)
     expect (checked_move(design, 2, pose) is not none) == is_allowed
+  }
+}
+
+test "the check lets parts move together only as one piece, and only if each has room" {
+  // C1 is 4.5 mm to the right of U1, and J1's right edge is at 7 mm.
+  (upright, turned) = (Pose { x: 1000, y: 2000 }, Pose { x: 1000, y: 2000, turn: :quarter })
+  for (u1, c1, is_allowed) in [
+    (upright, Pose { x: 1450, y: 2000 }, true),
+    (upright, Pose { x: 1449, y: 2000 }, false),
+    (upright, Pose { x: 1450, y: 2000, turn: :half }, false),
+    (upright, Pose { x: 1450, y: 2000, side: :bottom }, false),
+    (turned, Pose { x: 1000, y: 2450, turn: :quarter }, true),
+    (turned, Pose { x: 1000, y: 1550, turn: :quarter }, false),
+    (turned, Pose { x: 1450, y: 2000, turn: :quarter }, false),
+    (Pose { x: 1350, y: 2000, turn: :half }, Pose { x: 900, y: 2000, turn: :half }, true),
+    (Pose { x: 1349, y: 2000, turn: :half }, Pose { x: 899, y: 2000, turn: :half }, false),
+    (Pose { x: 5351, y: 2000 }, Pose { x: 5801, y: 2000 }, false),
+  ] {
+    steps: List<Step> = [Step { part: 1, pose: u1 }, Step { part: 2, pose: c1 }]
+    proposal = Proposal { tactic: :move, steps }
+    checked = Suggestion.checked(stranded_row(["U1", "C1"]), proposal, Gain {})
+    expect (checked is not none) == is_allowed
   }
 }
 

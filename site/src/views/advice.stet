@@ -1,6 +1,6 @@
 // The suggestions and the problems.
 import icons { Icon }
-import ../rules/geometry { distance }
+import ../rules/geometry { Segment, distance }
 import ../rules/millimeters
 import ../rules/part { Part }
 import ../rules/proposal { Summary, Tactic }
@@ -86,11 +86,28 @@ fn headline(summary: Summary, parts: [Part]) -> Text {
       "Swap {parts[one].name} with {parts[other].name}{flipping}{and_turn(turns)}"
     }
     :flip(part, side, turns) => "Flip {parts[part].name} to the {side.name}{and_turn(turns)}"
-    :move(part, way, turns) => {
-      travel = millimeters.rounded(distance(way.from, way.to))
-      "Move {parts[part].name} {travel} mm{and_turn(turns)}"
+    :move(part, way, turns) => "Move {parts[part].name} {travel(way)}{and_turn(turns)}"
+
+    // When a cluster turns, each of its parts goes a different distance.
+    :move_cluster(members, way, turns) => {
+      names = listed(members.map(part => parts[part].name))
+      "Move {names} {if turns { "together, and turn" } else { travel(way) }}"
     }
   }
+}
+
+fn travel(way: Segment) -> Text { "{millimeters.rounded(distance(way.from, way.to))} mm" }
+
+fn listed(names: [Text]) -> Text {
+  others = names.size - 1
+  if others > 2 { return "{names[0]} and {others} others" }
+  "{names[..others].join(", ")} and {names[others]}"
+}
+
+test listed {
+  ["U1", "C1"]             => "U1 and C1"
+  ["U1", "C1", "Y1"]       => "U1, C1 and Y1"
+  ["U1", "C1", "Y1", "R1"] => "U1 and 3 others"
 }
 
 fn and_turn(turns: Bool) -> Str {
