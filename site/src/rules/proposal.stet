@@ -11,8 +11,8 @@ pub table Tactic | label: Str {
 
 pub data Step { part: Size, pose: Pose }
 
-// A swap has two steps, and a move has one for each part that goes, in the parts' order. A turn or a
-// flip has one. The preview draws each step.
+// A swap has two steps, and a move has one for each part that goes, in the parts' order. A turn or
+// a flip has one. The preview draws each step.
 pub data Proposal { tactic: Tactic, steps: List<Step> }
 
 pub spec fn leads_to(proposal: Proposal, before: [Pose], after: [Pose]) -> Bool {
@@ -32,6 +32,9 @@ pub fn Proposal.applied_to(self, poses: [Pose]) -> List<Pose> {
 }
 
 pub fn Proposal.takes(self, part: Size) -> Bool { @steps.any(step => step.part == part) }
+
+// Whether the part is in the piece that it moves.
+pub fn Proposal.carries(self, part: Size) -> Bool { @tactic == :move and @takes(part) }
 
 // Whether it takes any part to the other side, as a swap may.
 pub fn Proposal.flips(self, poses: [Pose]) -> Bool {
@@ -65,8 +68,8 @@ pub spec fn tells_all(summary: Summary, before: [Pose], after: [Pose]) -> Bool {
       and is_same_place(before[other], after[one])
       and flips == (after[one].side != before[one].side)
       and turns == (after[one].turn != before[one].turn or after[other].turn != before[other].turn)
-    :move(part, way, turns) => changes_only(part, part, before, after)
-      and is_moved(before[part], after[part], way, turns)
+    :move(part, way, turns) =>
+      changes_only(part, part, before, after) and is_moved(before[part], after[part], way, turns)
     :move_cluster(parts, way, turns) => parts.size >= 2
       and (every i in 1..parts.size { parts[i - 1] < parts[i] })
       and (every part in parts { part < before.size })
@@ -124,7 +127,9 @@ pub spec fn is_as_named(proposal: Proposal, poses: [Pose]) -> Bool {
       and is_same_place(now, poses[steps[1].part])
       and is_same_place(was, steps[1].pose)
     :move => (every i in 1..steps.size { steps[i - 1].part < steps[i].part })
-      and every step in steps { seen_from(now, step.pose) == seen_from(was, poses[step.part]) }
+      and every step in steps {
+        seen_from(now, step.pose) == seen_from(was, poses[step.part])
+      }
     :flip => steps.size == 1 and now.x == was.x and now.y == was.y and now.side != was.side
   }
 }

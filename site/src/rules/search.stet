@@ -1,5 +1,6 @@
-// Looks for a better place for one part at a time. Many proposals are ranked by a quick estimate,
-// and only the most promising are threaded and measured in full.
+// Looks for a better place for one part or cluster at a time. Many proposals are ranked by a quick
+// estimate, and only the most promising are threaded and measured in full.
+import ./clusters { cluster_of }
 import ./design { ClosePair, Design }
 import ./geometry { Point, distance, squared_distance }
 import ./moves { moves_of }
@@ -43,7 +44,8 @@ pub fn Search.new(design: Design) -> Search {
   }
 }
 
-// The best suggestion of each tactic for this part, for those that have one.
+// The best suggestion of each tactic for this part, for those that have one. If it's the first part
+// of a cluster, the best move of all that comes last.
 pub fn Search.suggest(self, part: Size, tactics: [Tactic]) -> List<Suggestion> {
   // No part changes sides unless flips were asked for.
   claim every found in result {
@@ -51,20 +53,27 @@ pub fn Search.suggest(self, part: Size, tactics: [Tactic]) -> List<Suggestion> {
   }
 
   if @design.parts[part].is_pinned { return [] }
-  tactics.filter_map(tactic => {
-    wanted =
-      @proposals(part, tactic).filter(it => tactics.has(:flip) or not it.flips(@design.poses))
-    most = if tactic == :swap { @swaps_measured } else { shortlist_size }
-    judged = @shortlist(wanted, most).filter_map(proposal => @judge(proposal))
-    copy judged.max_by(suggestion => suggestion.gain)
-  })
+  var found = tactics.filter_map(tactic => @best_of(@proposals(part, tactic), tactic, tactics))
+  cluster = cluster_of(@design, part)
+  if tactics.has(:move) and cluster.size > 1 and cluster[0] == part {
+    if @best_of(moves_of(@design, cluster), :move, tactics) is some(best) { found.push(best) }
+  }
+
+  found
+}
+
+fn Search.best_of(self, proposals: [Proposal], tactic: Tactic, ticked: [Tactic]) -> Suggestion? {
+  wanted = proposals.filter(it => ticked.has(:flip) or not it.flips(@design.poses))
+  most = if tactic == :swap { @swaps_measured } else { shortlist_size }
+  judged = @shortlist(wanted, most).filter_map(proposal => @judge(proposal))
+  copy judged.max_by(suggestion => suggestion.gain)
 }
 
 fn Search.proposals(self, part: Size, tactic: Tactic) -> List<Proposal> {
   pose = @design.poses[part]
   place = match tactic {
     :swap => return @swaps(part)
-    :move => return moves_of(@design, part)
+    :move => return moves_of(@design, [part])
     :turn => pose
     :flip => pose.flipped()
   }
@@ -102,7 +111,9 @@ fn Search.shortlist(self, proposals: [Proposal], most: Int) -> List<Proposal> {
     for step in proposal.steps { poses[step.part] = step.pose }
     if @pairs_mended(proposal, poses) is some(mended)
         and proposal.steps.all(step => @has_room(proposal, poses, step.part)) {
-      ranked.push(((-mended, proposal.steps.sum(step => @estimate(poses, step.part))), index))
+      ranked.push(
+        ((-mended, proposal.steps.sum(step => @estimate(proposal, poses, step.part))), index)
+      )
     }
 
     for step in proposal.steps { poses[step.part] = @design.poses[step.part] }
@@ -126,7 +137,8 @@ fn Search.pairs_mended(self, proposal: Proposal, poses: [Pose]) -> Int? {
   mended
 }
 
-// A turn or a swap needs no more room than there was.
+// A turn or a swap needs no more room than there was, and nor do a cluster's parts among
+// themselves.
 fn Search.has_room(self, proposal: Proposal, poses: [Pose], part: Size) -> Bool {
   area = area_of(@design, poses, part)
   padded = area.grown_by(usual_room)
@@ -141,10 +153,10 @@ fn Search.has_room(self, proposal: Proposal, poses: [Pose], part: Size) -> Bool 
     })
 }
 
-// Whether a turn or a swap leaves these two at least as far apart as the parts in their places
-// were.
+// Whether a turn, a swap or moving both leaves these two at least as far apart as the parts in
+// their places were.
 fn Search.is_no_tighter(self, proposal: Proposal, poses: [Pose], one: Size, other: Size) -> Bool {
-  if proposal.tactic is :move | :flip { return false }
+  if proposal.tactic is :move | :flip { return proposal.carries(other) }
   (area, neighbor) = (area_of(@design, poses, one), area_of(@design, poses, other))
   before = [one, other].map(part => area_of(@design, @design.poses, predecessor(proposal, part)))
   not area.overlaps(neighbor)
@@ -159,12 +171,12 @@ fn predecessor(proposal: Proposal, part: Size) -> Size {
 
 // How far each pin is from the rest of its group, with a heavy charge for straying from a part that
 // should be close. A slight charge for travel settles ties.
-fn Search.estimate(self, poses: [Pose], part: Size) -> Int {
+fn Search.estimate(self, proposal: Proposal, poses: [Pose], part: Size) -> Int {
   var total = distance(poses[part].center(), @design.poses[part].center()) / 100
   for index, group in @circuit.groups {
     for ref in group.pins {
       if ref.part == part {
-        total += @reach(@circuit.locate(ref, poses), index, poses, part)
+        total += @reach(@circuit.locate(ref, poses), index, proposal, poses, part)
       }
     }
   }
@@ -176,9 +188,17 @@ fn Search.estimate(self, poses: [Pose], part: Size) -> Int {
   total
 }
 
-// The distance to the group's nearest pin on any other part.
-fn Search.reach(self, from: Point, group: Size, poses: [Pose], part: Size) -> Int {
-  others = @circuit.groups[group].pins.filter(ref => ref.part != part)
+// The distance to the group's nearest pin on any other part, but for those that move with this one.
+fn Search.reach(
+  self,
+  from: Point,
+  group: Size,
+  proposal: Proposal,
+  poses: [Pose],
+  part: Size,
+) -> Int {
+  others =
+    @circuit.groups[group].pins.filter(ref => ref.part != part and not proposal.carries(ref.part))
   nearest = others.min_by(ref => squared_distance(from, @circuit.locate(ref, poses))) else return 0
   distance(from, @circuit.locate(nearest, poses))
 }

@@ -63,6 +63,10 @@ fn Zone.cut_at(self, x: Int) -> Span {
   halved(@bottom - reach, @top + reach)
 }
 
+pub fn Zone.has(self, spot: Point) -> Bool {
+  @breadth().has(spot.x) and @cut_at(spot.x).has(spot.y)
+}
+
 fn Zone.transposed(self) -> Zone {
   Zone { ..self, left: @bottom, right: @top, bottom: @left, top: @right }
 }
