@@ -6,7 +6,10 @@ import ./pose { Pose, Turn }
 import ./problems { area_of }
 import ./proposal { Proposal, Step }
 import ./room { best_room, least_room }
-import ./spots { Zone, grid_spots, snug_spots }
+import ./spots { Zone, grid_spots, snug_spots, thinned }
+
+// Any of the spots that meet a limit will do, so a large cluster tries only a few.
+const most_steps_for_a_pair = 400
 
 // One of the parts that go, once they've been turned. Its area is measured from the spot.
 data Member { part: Size, turn: Turn, area: Area }
@@ -18,7 +21,8 @@ pub fn moves_of(design: Design, parts: [Size]) -> List<Proposal> {
   for quarters in 0..Turn.all.size {
     piece = turned_piece(design, parts, quarters)
     on_board = piece.map(member => Zone.on_board(design.board, member.area))
-    var spots = Set.of(grid_spots(design.board, on_board) + by_partners(design, piece, on_board))
+    var spots =
+      Set.of(grid_spots(design.board, on_board, parts.size) + by_partners(design, piece, on_board))
 
     // A cluster may turn where it lies. For one part, that's a turn and not a move.
     if parts.size > 1 and quarters > 0 {
@@ -99,8 +103,9 @@ fn by_partners(design: Design, piece: [Member], on_board: [Zone]) -> List<Point>
   aims = Set.of(ties.map(wanted => ties.map(tie => if tie == wanted { tie.met } else { tie.kept })))
   var found = List<Point>()
   for aim in aims {
-    spots = snug_spots(aim + on_board, roomy)
-    found.append(if spots.is_empty() { snug_spots(aim + on_board, cramped) } else { spots })
+    var spots = snug_spots(aim + on_board, roomy)
+    if spots.is_empty() { spots = snug_spots(aim + on_board, cramped) }
+    found.append(thinned(spots, most_steps_for_a_pair.ceil_div(piece.size)))
   }
 
   found

@@ -164,3 +164,16 @@ test "any cluster is brought within a tight limit of a pinned part" (
   after = untangled(design)
   expect problems_of(after, after.poses).is_empty() and after.poses[0] == design.poses[0]
 }
+
+test "a cluster of 60 makes at most ten times the steps to try that one part does" {
+  var design = socket_and_chip(30_000, 30_000, Pose { x: 500, y: 500 }, Pose { x: 500, y: 1500 })
+  for number in 2..80 {
+    pose = Pose { x: 20_000 + number % 10 * 450, y: 20_000 + number / 10 * 450 }
+    design.add_part(square_part("U{number}", "A", none), pose)
+    if number > 20 { design.keep_close(number - 1, number, 5000) }
+  }
+
+  design.keep_close(0, 20, 20_000)
+  cluster = moves_of(design, List.filled_by(60, i => 20 + i))
+  expect 0 < 60 * cluster.size <= 10 * moves_of(design, [1]).size
+}

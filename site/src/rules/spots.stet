@@ -6,6 +6,10 @@ const steps_along = 30
 const least_steps_across = 4
 const steps_in_bounds = 8
 
+// A sweep follows at most this many of the obstacles' edges. That's all of them for one part among
+// a hundred, but a large cluster has an obstacle for each of its parts and each of the others.
+const most_edges = 200
+
 // The centers at which a part would be near something. It's a rectangle, and all that's within a
 // certain reach of it. Its lengths are doubled, to keep halves whole.
 pub type Zone { left: Int, right: Int, bottom: Int, top: Int, squared_reach: Int = 0 }
@@ -72,10 +76,12 @@ fn Zone.transposed(self) -> Zone {
 }
 
 // Spots all over the board, in all of the bounds. The outermost are on the bounds' edges, so that
-// there are some however narrowly a part fits.
-pub fn grid_spots(board: Board, bounds: [Zone]) -> List<Point> {
+// there are some however narrowly a part fits. Each spot costs more to try for more parts, so a
+// large cluster gets fewer.
+pub fn grid_spots(board: Board, bounds: [Zone], part_count: Size) -> List<Point> {
   (shorter, longer) = (min(board.width, board.height), max(board.width, board.height))
-  spacing = min(longer / steps_along, shorter / least_steps_across).round_up(50)
+  finest = min(longer / steps_along, shorter / least_steps_across).round_up(50)
+  spacing = finest * max(1, (part_count / 2).isqrt())
   columns = lanes(shared_by(bounds.map(zone => zone.breadth())), spacing)
   rows = lanes(shared_by(bounds.map(zone => zone.transposed().breadth())), spacing)
   columns.flat_map(x => rows.map(y => Point { x, y }))
@@ -117,8 +123,9 @@ fn sweep(bounds: [Zone], obstacles: [Zone]) -> List<Point> {
 
   breadths = near.map(zone => zone.breadth())
   spacing = max(1, (breadth.last - breadth.first) / steps_in_bounds)
+  edges = Set.of(just_outside(breadths).filter(x => breadth.has(x))).map(x => x)
   var found = List<Point>()
-  for x in lanes(breadth, spacing) + just_outside(breadths).filter(x => breadth.has(x)) {
+  for x in lanes(breadth, spacing) + thinned(edges.sorted(), most_edges) {
     allowed = shared_by(bounds.map(zone => zone.cut_at(x)))
     var blocked = List<Span>()
     for i, zone in near {
@@ -136,3 +143,11 @@ fn sweep(bounds: [Zone], obstacles: [Zone]) -> List<Point> {
 fn just_outside(spans: [Span]) -> List<Int> {
   spans.flat_map(span => [span.first - 1, span.last + 1])
 }
+
+// No more than `most` of them, taken at even steps.
+pub fn thinned<T: Copy + Owned>(items: [T], most: Int) -> List<T> {
+  count = min(items.size, most)
+  List.filled_by(count, i => items[i * items.size / count])
+}
+
+expect thinned([1, 2, 3, 4, 5, 6, 7], 3) == [1, 3, 5] and thinned([1, 2], 3) == [1, 2]
