@@ -1,7 +1,7 @@
 import test_tabs { BrowserTab, css, open_tab, wait }
 import ./page_helpers { figures, open_crossed, open_with, point_at, stored_design, threads }
 import ./rules/design { Design }
-import ./rules/fixtures { crossed_design }
+import ./rules/fixtures { crossed_design, stranded_row }
 import ./rules/pose { Pose }
 import ./rules/proposal { Tactic }
 
@@ -106,6 +106,31 @@ test "a move says how far it goes" {
   r1 = Pose { x: 500, y: 900, turn: :half }
   expect take_best(:move, arranged(r1), arranged(r1, r2: Pose { x: 1050, y: 750 }))
     == "Move R2 17.7 mm Easier to wire −17.5"
+}
+
+// The row, with its first part at that spot and the rest to its right.
+fn row_from(take design: Design, x: Int, y: Int) -> Design {
+  for part in 1..design.parts.size { design.place(part, Pose { x: x + 450 * (part - 1), y }) }
+  design
+}
+
+test "a cluster's card names its parts or counts them, and its preview shows them all" {
+  (names, words) = each(
+    (["U1", "C1"][..], "Move U1 and C1 40.0 mm Easier to wire −40.0"),
+    (["U1", "C1", "Y1"][..], "Move U1, C1 and Y1 35.5 mm Easier to wire −35.5"),
+    (["U1", "C1", "Y1", "R1"][..], "Move U1 and 3 others 31.0 mm Easier to wire −31.0"),
+  )
+
+  before = stranded_row(names)
+  expect take_best(:move, before, row_from(before, 1000, 2000)) == words
+}
+
+test "a cluster that turns says so" {
+  var before = stranded_row(["U1", "C1"])
+  before.place(1, Pose { x: 5000, y: 2000, turn: :quarter })
+  before.place(2, Pose { x: 5000, y: 2450, turn: :quarter })
+  expect take_best(:move, before, row_from(before, 1000, 2000))
+    == "Move U1 and C1 together, and turn Easier to wire −41.5"
 }
 
 test "a part dragged onto another or onto a screw is reported" {

@@ -194,6 +194,73 @@ test "on any board, each suggestion can be taken, and gains what its card says" 
   }
 }
 
+// Grows a set of parts until no pair of unpinned parts leads out of it.
+fn linked_to(design: Design, part: Size) -> List<Size> {
+  var is_in = List.filled_by(design.parts.size, other => other == part)
+  for _ in design.parts {
+    for pair in design.close_pairs {
+      if design.parts[pair.first].is_pinned or design.parts[pair.second].is_pinned { continue }
+      if is_in[pair.first] or is_in[pair.second] {
+        (is_in[pair.first], is_in[pair.second]) = (true, true)
+      }
+    }
+  }
+
+  List.filled_by(is_in.size, other => Size(other)).filter(other => is_in[other])
+}
+
+// How far each corner of each of these parts is from each other corner.
+fn shape_of(design: Design, poses: [Pose], parts: [Size]) -> List<Int> {
+  corners = parts.flat_map(part => {
+    (x, y) = (design.parts[part].width / 2, design.parts[part].height / 2)
+    [Point { x, y }, Point { x: -x, y }, Point { x, y: -y }].map(it => poses[part].place(it))
+  })
+
+  corners.flat_map(one => corners.map(other => squared_distance(one, other)))
+}
+
+test "on any board, a move takes one part or its whole cluster, and keeps that in shape" (
+  width: BoardSize,
+  height: BoardSize,
+  seed: u32,
+) {
+  design = made_up_design(width, height, seed)
+  for part in 0..5 {
+    for suggestion in Search(design).suggest(part, [:move]) {
+      moved = List.filled_by(5, i => Size(i)).filter(i => suggestion.poses[i] != design.poses[i])
+      expect moved == [part] or moved == linked_to(design, part)
+      expect shape_of(design, suggestion.poses, moved) == shape_of(design, design.poses, moved)
+    }
+  }
+}
+
+test "a cluster's parts still get their own suggestions, and only those with Moves unticked" {
+  var design = stranded_row(["U1", "C1"])
+  for part in [1, 2] { design.place(part, design.poses[part].turned(2)) }
+  search = Search(design)
+  going = [1, 2].map(part => search.suggest(part, [:turn, :move]).map(it => it.proposal.steps.size))
+  expect going == [[1, 1, 2], [1, 1]]
+  expect search.suggest(1, [:turn, :flip]).all(it => it.proposal.steps.size == 1)
+}
+
+test "a cluster with no room to go anywhere else is turned where it lies" {
+  // It faces away from J1, in a slot that it only just fits, and that's off the grid.
+  var design = stranded_row(["U1", "C1"])
+  (design.board.width, design.board.height) = (1801, 1000)
+  (design.parts[0].width, design.parts[0].height) = (400, 1000)
+  design.poses = [
+    Pose { x: 200, y: 500 },
+    Pose { x: 1101, y: 500, turn: :half },
+    Pose { x: 651, y: 500, turn: :half },
+  ]
+
+  wall = Part { ..design.parts[0], name: "J2", width: 450, pins: [] }
+  design.add_part(wall, Pose { x: 1576, y: 500 })
+  for part in [1, 2] { design.parts[part].height = 900 }
+  found = Search(design).suggest(1, [:move]).filter(it => it.proposal.steps.size == 2)
+  expect found.map(it => it.poses[1..3]) == [[Pose { x: 651, y: 500 }, Pose { x: 1101, y: 500 }]]
+}
+
 type Spacing = Int where 0 <= it <= 100
 
 // Six squares of one size in two rows, so that each turn and swap leaves the outlines as they are.
