@@ -4,7 +4,7 @@ import ../rules/millimeters
 import ../state/dialogs
 import ../state/hand
 import ../state/project
-import ./colors { hue_of }
+import ./colors { color_of }
 import ./controls { Tool }
 
 fn disconnect(name: Str) {
@@ -34,6 +34,7 @@ pub view GroupList() {
       for i, group in @groups {
         threads = project.threads.filter(thread => thread.group == i)
         length = millimeters.rounded(threads.sum(thread => thread.length()))
+        color = color_of(i, @groups.size)
         <li
           on.pointerenter={hand.light_group(group.name)}
           on.focusin={hand.light_group(group.name)}
@@ -41,7 +42,7 @@ pub view GroupList() {
           <div class="item">
             <span
               class="strand"
-              style.background-color="oklch(0.86 0.14 {hue_of(group.name)})"
+              style.background-color="oklch({color.lightness} 0.14 {color.hue})"
             ></span>
             <span class="words">
               <span>

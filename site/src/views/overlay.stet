@@ -7,7 +7,7 @@ import ../state/advisor
 import ../state/hand
 import ../state/motion
 import ../state/project
-import ./colors { hue_of }
+import ./colors { color_of }
 import ./footprint { Footprint, NameTag }
 
 pub view Overlay() {
@@ -61,7 +61,7 @@ view Tie(start: Pose, finish: Pose, ...path) {
 }
 
 view ThreadLine(thread: Thread) {
-  live group = project.circuit.groups[thread.group].name
+  live color = color_of(thread.group, project.circuit.groups.size)
   live is_lit = if hand.lit_group is some(lit) {
     lit == thread.group
   } else {
@@ -72,7 +72,7 @@ view ThreadLine(thread: Thread) {
     class="thread layer-{thread.layer.name}"
     class.lit={@is_lit}
     class.faint={not @is_lit and (hand.lit_group is not none or hand.selected is not none)}
-    stroke="oklch(0.86 0.14 {hue_of(@group)})"
+    stroke="oklch({@color.lightness} 0.14 {@color.hue})"
     x1={thread.line.from.x}
     y1={thread.line.from.y}
     x2={thread.line.to.x}
