@@ -1,5 +1,5 @@
 import json
-import test_tabs { BrowserTab, css }
+import test_tabs { BrowserTab, css, open_tab, wait }
 import ./page_helpers { figures, open_crossed, open_with, stored_design }
 import ./rules/design { Arrangement, ClosePair, Design }
 import ./rules/fixtures { crossed_design }
@@ -35,6 +35,21 @@ test "a description reaches the table and the file as it was typed, under the ri
     "R2,,28.00,5.00,0,top",
     "",
   ]
+}
+
+fn expect_export_fits(tab: BrowserTab) {
+  tab.resize(1280, 800)
+  tab.click("Export")
+  wait(1s)
+  for part in [".export", ".export .data-table", ".export th", ".export td"] {
+    expect not tab.overflows_horizontally(css(part))
+  }
+}
+
+test "at 1280 pixels, the example's export shows each description whole, and all six columns" {
+  tab = open_tab("/")
+  expect_export_fits(tab)
+  expect tab.is_visible("Humidity sensor") and tab.count(css("thead th")) == 6
 }
 
 test "a design that's saved can be opened after starting over, and other files are refused" {
