@@ -2,7 +2,9 @@ import json
 import test_tabs { BrowserTab, css, open_tab, wait }
 import ./page_helpers { figures, open_crossed, open_with, stored_design }
 import ./rules/design { Arrangement, ClosePair, Design }
-import ./rules/fixtures { crossed_design }
+import ./rules/fixtures { crossed_design, two_pin_part }
+import ./rules/part { Part }
+import ./rules/pose { Pose }
 
 with test_tabs
 
@@ -50,6 +52,28 @@ test "at 1280 pixels, the example's export shows each description whole, and all
   tab = open_tab("/")
   expect_export_fits(tab)
   expect tab.is_visible("Humidity sensor") and tab.count(css("thead th")) == 6
+}
+
+test "the export fits with the widest of everything, and a long description wraps" {
+  set_time_limit(120s)
+  description = each("Low-dropout regulator, 3.3 V, ".repeat(8).trim(), "W".repeat(200))
+  var design = crossed_design()
+  design.board.resize(50_000, 50_000)
+  for number in 10..each(11, 87) {
+    part = Part { ..two_pin_part("WWWWWWWWWW{number}", none, none), description }
+    design.add_part(part, Pose { x: 48_888, y: 500 * number, turn: :three_quarters, side: :bottom })
+  }
+
+  tab = open_with(design)
+  expect_export_fits(tab)
+  rows = tab.bounding_boxes(css("tbody tr"))
+  expect rows[3].height > 2.0 * rows[0].height
+
+  // However tall the rows are, the last can be scrolled to.
+  tab.scroll_by(css(".export .data-table"), 0.0, 100_000.0)
+  wait(1s)
+  last = tab.bounding_box(css("tbody td", text: design.parts[design.parts.size - 1].name))
+  expect last.overlaps(tab.bounding_box(css(".export .data-table")))
 }
 
 test "a design that's saved can be opened after starting over, and other files are refused" {
