@@ -43,7 +43,7 @@ fn expect_export_fits(tab: BrowserTab) {
   tab.resize(1280, 800)
   tab.click("Export")
   wait(1s)
-  for part in [".export", ".export .data-table", ".export th", ".export td"] {
+  for part in [".export", ".export .data-table", ".export th button", ".export td"] {
     expect not tab.overflows_horizontally(css(part))
   }
 }
@@ -52,6 +52,13 @@ test "at 1280 pixels, the example's export shows each description whole, and all
   tab = open_tab("/")
   expect_export_fits(tab)
   expect tab.is_visible("Humidity sensor") and tab.count(css("thead th")) == 6
+}
+
+test "the export table is sorted by a click on a heading" {
+  tab = open_crossed()
+  tab.click("Export")
+  for _ in 0..2 { tab.click("Part") }
+  expect tab.texts(css("tbody td:first-child")) == ["R2", "R1", "J1"]
 }
 
 test "the export fits with the widest of everything, and a long description wraps" {

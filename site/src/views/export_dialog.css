@@ -1,1 +1,1 @@
-.export { width: 46rem; max-width: calc(100vw - 2rem); }
+.export { width: 46rem; max-width: calc(100vw - 2rem); overflow-wrap: anywhere; }

@@ -1,5 +1,5 @@
 import icons { Icon }
-import extra/data_table { column }
+import extra/data_table { Query, column }
 import widgets/dialog
 import ../rules/placements { placements_of }
 import ../state/dialogs
@@ -9,14 +9,18 @@ import ../state/project
 pub view ExportDialog() {
   live columns = [
     column("name", "Part"),
-    column("description", "Description"),
+    column("description", "Description", cell_class: "wrap"),
     column("x", "X (mm)"),
     column("y", "Y (mm)"),
     column("rotation", "Rotation"),
     column("side", "Side"),
   ]
-  live table =
-    data_table.table(placements_of(project.design), row => row.name, @columns, is_paged: false)
+
+  // All the rows are on one page. As one long list, the table would give its columns equal widths
+  // and its rows one line each.
+  var sort = ""
+  live query = Query { sort: @sort, page_size: max(1, project.parts.size) }
+  live table = data_table.table(placements_of(project.design), row => row.name, @columns, @query, on.query: @sort = value.sort)
 
   <dialog.Dialog class="export" aria-label="Positions and sides" on.close={dialogs.close()}>
     <h2>"Positions and sides"</h2>
