@@ -1,5 +1,7 @@
 // A change that the search puts forward, and what it amounts to in the engineer's terms.
 import ./geometry { Point, Segment }
+import ./outline { Outline, outline_of, squared_gap }
+import ./part { Part }
 import ./pose { Pose, Side, cosine, sine }
 
 pub table Tactic | label: Str {
@@ -113,6 +115,44 @@ spec fn seen_from(origin: Pose, pose: Pose) -> (Int, Int, Int, Side) {
     (pose.turn.degrees - origin.turn.degrees + 360) % 360,
     pose.side,
   )
+}
+
+// Moving a cluster changes no gap between two of its parts, whatever their sizes.
+pub proof fn cluster_keeps_its_gaps(
+  summary: Summary,
+  before: [Pose],
+  after: [Pose],
+  one: Size,
+  other: Size,
+  one_part: Part,
+  other_part: Part,
+) {
+  require tells_all(summary, before, after)
+  require summary is :move_cluster(parts, _, _) and parts.has(one) and parts.has(other)
+  claim squared_gap(outline_of(one_part, after[one]), outline_of(other_part, after[other]))
+    == squared_gap(outline_of(one_part, before[one]), outline_of(other_part, before[other]))
+
+  if summary is :move_cluster(parts, _, _) {
+    gap_is_as_seen(before[parts[0]], before[one], before[other], one_part, other_part)
+    gap_is_as_seen(after[parts[0]], after[one], after[other], one_part, other_part)
+  }
+}
+
+// A gap is the same from wherever it's seen.
+proof fn gap_is_as_seen(origin: Pose, one: Pose, other: Pose, one_part: Part, other_part: Part) {
+  claim squared_gap(outline_of(one_part, one), outline_of(other_part, other))
+    == squared_gap(outline_from(origin, one_part, one), outline_from(origin, other_part, other))
+}
+
+spec fn outline_from(origin: Pose, part: Part, pose: Pose) -> Outline {
+  (x, y, degrees, _) = seen_from(origin, pose)
+  (across, up) = if degrees % 180 == 0 {
+    (part.width, part.height)
+  } else {
+    (part.height, part.width)
+  }
+
+  Outline { left: 2 * x - across, right: 2 * x + across, bottom: 2 * y - up, top: 2 * y + up }
 }
 
 // Whether its steps are the kind of change that its tactic names.

@@ -63,6 +63,10 @@ pub fn Search.suggest(self, part: Size, tactics: [Tactic]) -> List<Suggestion> {
 }
 
 fn Search.best_of(self, proposals: [Proposal], tactic: Tactic, ticked: [Tactic]) -> Suggestion? {
+  claim if result is some(found) and not ticked.has(:flip) {
+    every i, pose in found.poses { pose.side == @design.poses[i].side }
+  }
+
   wanted = proposals.filter(it => ticked.has(:flip) or not it.flips(@design.poses))
   most = if tactic == :swap { @swaps_measured } else { shortlist_size }
   judged = @shortlist(wanted, most).filter_map(proposal => @judge(proposal))

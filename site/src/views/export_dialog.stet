@@ -20,7 +20,13 @@ pub view ExportDialog() {
   // and its rows one line each.
   var sort = ""
   live query = Query { sort: @sort, page_size: max(1, project.parts.size) }
-  live table = data_table.table(placements_of(project.design), row => row.name, @columns, @query, on.query: @sort = value.sort)
+  live table = data_table.table(
+    placements_of(project.design),
+    row => row.name,
+    @columns,
+    @query,
+    on.query: @sort = value.sort,
+  )
 
   <dialog.Dialog class="export" aria-label="Positions and sides" on.close={dialogs.close()}>
     <h2>"Positions and sides"</h2>
