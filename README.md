@@ -18,7 +18,7 @@ It's written in Stet, whose pages are experimental. It has only been tried in Ch
    you type its position. A part can be dropped where it doesn't fit, and Checks then says what's
    wrong.
 3. **Take advice.** Rest on a suggestion to see it, and click to take it. Untangle takes one after
-   another until it finds no more.
+   another until it finds no more. Parts that close pairs tie together can be moved as one piece.
 4. **Compare** arrangements by keeping them. The best has the fewest problems, and then the least
    *wiring effort*: the threads' length in mm, plus 5 for each crossing and 3 for each via.
 5. **Export** every part's center, rotation and side as CSV. The whole design can be saved and
@@ -34,8 +34,9 @@ None says what the page draws, or that a control calls the right function. Page 
 | Moving or flipping a part never changes which pins connect. | Placing or dragging a part, taking a suggestion and going back to an arrangement change no part's pins or groups, and move no pinned part. | That the page's gestures do no more than that, in generated sessions. |
 | Each group is drawn with exactly one line fewer than its pins. | Each connected pin is listed once, in the group that it names. A group gets that many threads, which join up all of its pins. None is repeated, goes from a pin to itself or ends on another group's pin. Each runs from the middle of one pad to the middle of the other. | Where pads are on a part, beyond being inside it, and that the browser draws them where the threads end. |
 | That tree is the shortest. | No other tree on those pads has a smaller total length, however finely the lines are measured. | The length that's shown, which rounds each line to 0.01 mm. |
-| A suggestion never moves a pinned part, overlaps parts on one side or enters a screw's clear area. | Each part that it changes is unpinned, and ends up on the board, clear of every screw and of every part on its side. It never adds a problem. | That the search finds any. Its turns and swaps are compared with trying them all, on small boards. |
-| A suggestion never pulls a close pair past its limit. | Each pair ends up within its limit, or if it was past that already, no further apart. | |
+| A suggestion never moves a pinned part, overlaps parts on one side or enters a screw's clear area. | Each part that it changes is unpinned, and ends up on the board, clear of every screw and of every part on its side. It never adds a problem. | That the search finds any. Its turns and swaps are compared with trying them all, on small boards. Its moves are tried on boards of every shape. |
+| A suggestion never pulls a close pair past its limit. | Each pair ends up within its limit, or if it was past that already, no further apart. | That a move meets a limit where there's room, and the space that it leaves. |
+| A cluster moves as one piece. | The parts that a move takes keep their sides, and their places and turns relative to each other, so no gap between them changes. The cluster that's worked out for an unpinned part has no pinned part, and leaves no unpinned partner out. | That it has no part that isn't linked, that a move takes just that cluster, and only while Moves is ticked. |
 | With Flips off, every part stays on its side. | No suggestion that the search returns changes a side, unless it was asked for flips. | That the page passes it the boxes that are ticked. |
 | A suggestion does what it shows. | The steps that its preview draws, and the facts that its headline is made from, are the whole change. Taking it makes exactly that change, or none if a part has moved since or it's no longer safe. | The headline's words and distance, the preview's drawing, and that it saves what it says. |
 | Checks lists what's wrong. | It finds every overlap, part off the board, blocked screw and pair that's too far apart, and nothing else. | Their wording, and that each is listed only once. |
@@ -48,7 +49,7 @@ How well the search does isn't proved. Each suggestion is checked when it's made
 and what's proved is that this check allows exactly the safe changes. The claims judge that by the
 outlines in rules/outline.stet, which share no code with the check.
 
-The figures, the shading, undo, saving, where a drag or a nudge ends and interrupting Untangle are
+The figures, the shading, the colors, undo, saving, where a drag or a nudge ends and interrupting Untangle are
 only tested. The shading is compared with a slow walk along each thread, on boards of any size.
 
 A design that's read from a file or from storage is checked as the page runs, and so is each edit.
@@ -71,8 +72,21 @@ Its sizes have to be in range, its lists have to agree, and no two parts may hav
   is offered even if it adds effort. The search is greedy, so Untangle may miss the best arrangement.
   It measures every turn, and every swap on a board the size of the example. Of the moves, and of the
   swaps on a larger board, it measures the most promising.
+- A move tries a grid over the board, whatever its shape, and the spots beside the part's partners.
+  The grid's step is a thirtieth of the longer side, or a quarter of the shorter if that's less.
+- A *cluster* is two or more unpinned parts that close pairs link, directly or through other unpinned
+  parts. While Moves is ticked, a suggestion may move all of one as a piece, and turn that by quarters.
+  Its parts still get their own suggestions, and are dragged one at a time.
+- A cluster's card names up to three parts, or else the first and how many others. It gives a distance
+  only if the piece doesn't turn, since otherwise each part goes a different way.
+- A move takes one part or a whole cluster, and never some of one. So in a chain of four or more, two
+  halves that are each held tight can stay too far apart, until one is dragged over.
 - A suggestion has to save 1 mm, or help with a problem. It leaves 0.5 mm between parts, but a turn or
-  a swap needs no more room than there was.
+  a swap needs no more room than there was, and nor do a cluster's parts among themselves.
+- A limit under 0.5 mm outranks that room, between its two parts alone. A spot beside the partner
+  leaves as much as the limit allows, or less if nothing else fits.
+- Centers are whole hundredths of a millimeter. So two parts on one side can't meet a limit of 0 if
+  their sizes add up to an odd number of hundredths, whichever way they lie.
 - A swap between parts on opposite sides flips both, so it's only offered while Flips is ticked.
 - Any edit, a drag or Undo stops Untangle, and what it had done is one step. Another tab's save stops
   it too, and then what it had done is dropped.
@@ -83,6 +97,8 @@ Its sizes have to be in range, its lists have to agree, and no two parts may hav
 - If the browser's copy of the board can't be read, the page says so and offers it as a download.
 - If a file gives two arrangements one name, the later is renamed, as in "Try 1 copy 1". If it lists a
   close pair twice, the tighter limit is kept.
+- The groups' hues are spread evenly round the circle in order of name, and neighbors there differ in
+  lightness too. So a color may change when a group is added, removed or renamed, but not by a move.
 - The shading's squares are 2.5 mm for each 100 mm, or part of that, of the board's longer side.
 - In the CSV, a ' goes before text that a spreadsheet would run as a formula. The file starts with a
   byte-order mark if it isn't plain ASCII, which Excel needs.
