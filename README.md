@@ -13,7 +13,8 @@ It's written in Stet, whose pages are experimental. It has only been tried in Ch
 ## Using it
 
 1. **Describe the board** in the four lists: Parts, Connections, Pairs that must stay close, and the
-   Board with its screws. It opens on a tangled example, and New gives an empty board.
+   Board with its screws. It opens on a tangled example, and New gives an empty board. Or choose
+   Edit as list, and type or paste the whole circuit.
 2. **Arrange it.** Drag a part. R turns it, F flips it, P pins it, the arrows nudge it and X lets
    you type its position. A part can be dropped where it doesn't fit, and Checks then says what's
    wrong.
@@ -23,6 +24,42 @@ It's written in Stet, whose pages are experimental. It has only been tried in Ch
    *wiring effort*: the threads' length in mm, plus 5 for each crossing and 3 for each via.
 5. **Export** every part's center, rotation and side as CSV. The whole design can be saved and
    opened as a file too.
+
+## The circuit as a list
+
+    part | U1 | chip | 6 | 6 | two edges | VCC GND OUT GND | Timer
+    part | R1 R2 | resistor | 4 | 2 | two edges | 2
+    group | OUT | U1.OUT R1.2 R2.1
+    close | U1 R1 | 20
+
+- A bar or a tab separates fields, and spaces or commas separate the names in one. Blank lines, spaces
+  round fields and empty fields at either end are ignored. Lines may come in any order.
+- A **part** line has one or more names, a kind as the form calls it, a width, a height, a layout (one
+  edge, two edges or four edges), pins as the form takes them, and an optional description.
+- A **group** line has a name and one or more pins. Lines with the same name add up, and a pin that no
+  line mentions is unconnected. `U1.GND` is all of U1's pins called GND, and `U1.GND#2` the second.
+- A **close** line has two parts and their largest gap. Lengths are in mm, with a decimal point.
+- Only the names of pins mind their case. A part takes the list's spelling. So does a group, from its
+  first line, unless another line spells it as it is now.
+- Text that would be misread goes in double quotes, with any quote inside it doubled. Each name has its
+  own, as in `"LED 1".K`. `U2."A#2"` is the pin called A#2, even if U2 has a second A.
+
+**Apply** makes the circuit what the list says, in its order, as one step for Undo. A part whose name was
+there already keeps its position, turn, side, pinning and places in the kept arrangements. Parts that
+aren't listed are removed, and then new ones are placed in order, as Add part places them. The board,
+its screws and the arrangements' names stay.
+
+Beforehand, the page names the parts and groups that would be removed, changed or added, and counts the
+pairs. A change to what a pin connects to counts as its group's, and not its part's.
+
+**Mistakes** are shown together, by line, and nothing can be applied while there's one. They are a line
+that can't be read, a new or changed value that the forms would refuse (though a group may have one
+pin), an unknown part or pin, a part or pair given twice, and a pin in two groups. A repeat is blamed
+on the later line, and a pin that's repeated within one group counts once.
+
+A file can hold names that the forms would refuse, and the list keeps those as they are. If two parts, or
+two groups, differ only in case, they stay apart, and each has to be spelled exactly. A line break is
+written between two pairs of quotes, as in `"one"\n"two"`.
 
 ## The rules that it keeps
 
@@ -62,8 +99,11 @@ Its sizes have to be in range, its lists have to agree, and no two parts may hav
 - "On all four edges" fills the edges in turn, so 5, 6 or 9 pins leave the top one bare.
 - "Keep close" on two parts that are a pair already replaces their limit.
 - A screw's circle is kept clear on both sides. Touching isn't overlapping.
-- When a part's pins are retyped, a pin keeps its group by its name, or by its place if it's renamed
-  and their number stays the same. The form warns of any connection that would go.
+- A part's pins may share a name, which doesn't connect them. The page then numbers them, as in
+  U1.GND#2, and puts quotes round another pin's name if it would read as one of those.
+- When a part's pins are retyped, a pin keeps its group by its name, the second GND taking the second
+  GND's, or by its place if it's renamed and their number stays the same. The form warns of any
+  connection that would go.
 - A drag keeps a part on the board, but a position that's typed may overhang the edge, and a click or
   a nudge doesn't pull it back in.
 - On a touch screen, a touch on the board while X or Y is being typed only saves it.
