@@ -113,6 +113,18 @@ test "the part's form says which connections the pins that are typed would lose"
   expect tab.texts(css("dialog .warning")) == ["This disconnects a pin from B."]
 }
 
+test "pins may share a name, and are numbered wherever they're named" {
+  tab = open_crossed()
+  tab.click("Edit J1")
+  tab.type("Pins", "GND GND")
+  for step in ["Save", "Connections"] { tab.click(step) }
+  expect tab.texts(css(".rows .words > small")) == ["J1.GND#1, R1.2", "J1.GND#2, R1.1, R2.1"]
+  expect tab.name_of(css(".kind-connector .pad:last-child")) == "J1.GND#2: B"
+  tab.click("Connect pins")
+  tab.type(css("#members"), "gnd")
+  expect tab.texts(css("[role=option]")) == ["J1.GND#1 (leaves A)", "J1.GND#2 (leaves B)"]
+}
+
 test "a close pair is a problem until a suggestion brings it together" {
   tab = open_crossed()
   tab.click("Pairs")
@@ -160,7 +172,7 @@ test "whatever pins are typed, the connections that go are just those that the f
 ) {
   tab = open_crossed()
   tab.click("Edit J1")
-  tab.type("Pins", Set.of(numbers).map(number => "{number}").join(" "))
+  tab.type("Pins", numbers.map(number => "{number}").join(" "))
   warning = tab.texts(css("dialog .warning"))
   tab.click("Save")
   pins = stored_design(tab).parts[0].pins

@@ -1,5 +1,6 @@
 // The groups of pins that connect. They're read from the parts alone, and never from a pose.
 import ./part { Part }
+import ./pin_names { pin_label }
 
 pub data PinRef { part: Size, pin: Size }
 
@@ -83,9 +84,9 @@ pub fn all_pins(parts: [Part]) -> List<PinRef> {
 
 pub fn PinRef.group(self, parts: [Part]) -> Text? { parts[@part].pins[@pin].group }
 
-// Such as "U1.VCC".
+// Such as "U1.VCC" or "U1.GND#2".
 pub fn PinRef.label(self, parts: [Part]) -> Text {
-  "{parts[@part].name}.{parts[@part].pins[@pin].name}"
+  "{parts[@part].name}.{pin_label(parts[@part].pins, @pin)}"
 }
 
 spec fn is_regrouped(

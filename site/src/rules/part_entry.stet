@@ -3,23 +3,28 @@ import unicode
 import ./design { Design }
 import ./geometry { Area, squared_distance }
 import ./part { Part, Pin, max_pins }
+import ./pin_names { find_pin, number_of }
 import ./pose { Pose }
 import ./problems { area_of }
 
 pub data Mistake { message: Text }
 
 // Reads a count such as "8", or names such as "VCC GND OUT". A pin that was there `before` keeps
-// its group, even if it has been renamed where it stands.
+// its group, even if it has been renamed where it stands. The second GND is the second GND still.
 pub fn read_pins(typed: Str, before: [Pin]) -> List<Pin> fails Mistake {
   // A file can give pins names that wouldn't be read back, such as "V IN".
   if typed == write_pins(before) { return before }
 
-  names = pin_names(typed)
-  List.filled_by(names.size, i => {
-    if before.first_where(pin => pin.name == names[i]) is some(same) { return same }
-    is_renamed = names.size == before.size and not names.has(before[i].name)
-    Pin { name: names[i], group: if is_renamed { before[i].group } else { none } }
+  after = pin_names(typed).map(name => Pin { name })
+  List.filled_by(after.size, i => {
+    if counterpart(after, i, before) is some(same) { return before[same] }
+    is_renamed = after.size == before.size and counterpart(before, i, after) is none
+    Pin { ..after[i], group: if is_renamed { before[i].group } else { none } }
   })
+}
+
+fn counterpart(pins: [Pin], pin: Size, others: [Pin]) -> Size? {
+  find_pin(others, pins[pin].name, number_of(pins, pin))
 }
 
 fn pin_names(typed: Str) -> List<Text> fails Mistake {
@@ -30,12 +35,7 @@ fn pin_names(typed: Str) -> List<Text> fails Mistake {
     fail Mistake { message: "A part can have from 0 to {max_pins} pins." }
   }
 
-  if count is some(wanted) { return List.filled_by(wanted, i => "{i + 1}") }
-  for i, name in names {
-    if names[..i].has(name) { fail Mistake { message: "Two pins are called {name}." } }
-  }
-
-  names
+  if count is some(wanted) { List.filled_by(wanted, i => "{i + 1}") } else { names }
 }
 
 // The group of each connected pin that there was `before`, and that has none to stand for it

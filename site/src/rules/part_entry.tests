@@ -12,6 +12,23 @@ test "pins keep their groups when they're reordered, renamed or added to" {
   expect groups_after("") == ""
 }
 
+test "a pin that takes another's name isn't connected to it by that" {
+  expect groups_after("IN IN") == "IN=A IN=B"
+  expect groups_after("IN OUT IN") == "IN=A OUT=B IN="
+}
+
+fn grounds_after(typed: Str) -> Text {
+  before = [("GND", "A"), ("OUT", "B"), ("GND", "C")].map(((name, group)) => Pin { name, group })
+  read_pins(typed, before).map(pin => "{pin.name}={pin.group else ""}").join(" ")
+}
+
+test "pins that share a name keep their groups in order" {
+  expect grounds_after("OUT GND GND GND") == "OUT=B GND=A GND=C GND="
+  expect grounds_after("GND OUT") == "GND=A OUT=B"
+  expect grounds_after("GND OUT AGND") == "GND=A OUT=B AGND=C"
+  expect grounds_after("AGND OUT GND") == "AGND= OUT=B GND=A"
+}
+
 test "pins that a file named, and the form couldn't have, stay connected if they aren't retyped" {
   pins: List<Pin> = [
     Pin { name: "GND", group: "A" },
@@ -20,7 +37,7 @@ test "pins that a file named, and the form couldn't have, stay connected if they
   expect read_pins(write_pins(pins), pins) == pins
 }
 
-expect read_pins(each("A A", "145", "-1"), []) fails Mistake { .. }
+expect read_pins(each("145", "-1"), []) fails Mistake { .. }
 expect read_pins(write_pins([Pin { name: "3" }]), []) == [Pin { name: "3" }]
 expect read_name(" r1 ", ["R1"]) fails Mistake { message: "The name r1 is taken." }
 expect unused_name("R", ["r1", "R3"]) == "R2"

@@ -1,6 +1,7 @@
 // How a part looks. Everything here is drawn in the rules' own units, with y pointing up.
 import ../rules/geometry { Point }
 import ../rules/part { Part }
+import ../rules/pin_names { pin_label }
 import ../rules/pose { Pose }
 
 pub view Footprint(part: Part, pose: Pose) {
@@ -29,7 +30,7 @@ pub view Footprint(part: Part, pose: Pose) {
         height={pad.height}
         rx={if i == 0 { 0 } else { min(pad.width, pad.height) / 2 }}
       >
-        <title>"{part.name}.{pin.name}: {pin.group else "not connected"}"</title>
+        <title>"{part.name}.{pin_label(part.pins, i)}: {pin.group else "not connected"}"</title>
       </rect>
     }
   </g>
