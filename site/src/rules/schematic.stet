@@ -1,0 +1,58 @@
+// A circuit apart from its board: what a list says, and how a design takes it up.
+import ./design { Arrangement, ClosePair, Design }
+import ./names { Names }
+import ./part { Part }
+import ./part_entry { free_pose }
+import ./pose { Pose }
+
+pub data Schematic { parts: List<Part>, close_pairs: List<ClosePair> }
+
+pub fn schematic_of(design: Design) -> Schematic {
+  Schematic { parts: design.parts, close_pairs: design.close_pairs }
+}
+
+pub fn Schematic.part_names(self) -> Names { Names(@parts.map(part => part.name)) }
+
+// For each part, its place among those that there were before, or none if it's new.
+pub fn Schematic.origins_in(self, before: Schematic) -> List<Size?> {
+  names = before.part_names()
+  @parts.map(part => names.find(part.name))
+}
+
+// The design with this circuit in place of its own. No two of the parts may have one name.
+pub fn with_schematic(design: Design, listed: Schematic) -> Design {
+  origins = listed.origins_in(schematic_of(design))
+  parts = List.filled_by(origins.size, i => {
+    Part { ..listed.parts[i], is_pinned: origins[i] is some(was) and design.parts[was].is_pinned }
+  })
+
+  poses = placed(design, parts, origins)
+  kept = design.kept.map(it => Arrangement {
+    name: it.name,
+    poses: List.filled_by(origins.size, i => if origins[i] is some(was) {
+      it.poses[was]
+    } else {
+      poses[i]
+    }),
+  })
+
+  // allow(slow-guard): This runs once for each edit.
+  Design { board: design.board, parts, poses, close_pairs: listed.close_pairs, kept }
+}
+
+// A new part keeps clear of all those that stay, at their new sizes, and of the new ones before it.
+fn placed(design: Design, parts: [Part], origins: [Size?]) -> List<Pose> {
+  var so_far = Design { board: design.board }
+  for i, origin in origins {
+    if origin is some(was) { so_far.add_part(parts[i], design.poses[was]) }
+  }
+
+  var poses = List<Pose>()
+  for i, origin in origins {
+    pose = if origin is some(was) { design.poses[was] } else { free_pose(so_far, parts[i]) }
+    if origin is none { so_far.add_part(parts[i], pose) }
+    poses.push(pose)
+  }
+
+  poses
+}
