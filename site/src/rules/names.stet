@@ -1,6 +1,7 @@
 // Finds a part or a group by its name, in any case. A file can hold two names that differ only in
 // case, so the exact spelling comes first.
 import unicode
+import ./part_entry { Mistake }
 
 pub type Names { pub readonly spellings: List<Text>, lowered: List<Text> }
   claim @lowered == @spellings.map(name => unicode.lower(name))
@@ -14,6 +15,24 @@ pub fn Names.new(spellings: [Text]) -> Names {
 pub fn Names.find(self, name: Str) -> Size? {
   @spellings.find(name) else @lowered.find(unicode.lower(name))
 }
+
+// Two spellings mean the same thing if they have the same identity.
+pub type Identity = known(Size) | fresh(lowered: Text)
+
+pub fn Names.identify(self, name: Str) -> Identity fails Mistake {
+  lowered = unicode.lower(name)
+  found = @find(name) else return :fresh(lowered)
+  if @spellings[found] != name and @lowered.count(it => it == lowered) > 1 {
+    alike = @spellings.filter(it => unicode.lower(it) == lowered)
+    fail Mistake { message: "{name} could be {alike.join(" or ")}." }
+  }
+
+  :known(found)
+}
+
+expect Names([]).identify("É1") == Names([]).identify("é1")
+expect Names(["Ab", "aB"]).identify("aB") == :known(1)
+expect Names(["Ab", "aB"]).identify("ab") fails Mistake { message: "ab could be Ab or aB." }
 
 expect ["R1", "c1", "r1", "R2"].map(name => Names(["r1", "C1", "R1"]).find(name))
   == [some(2), some(1), some(0), none]

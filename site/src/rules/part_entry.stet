@@ -9,13 +9,17 @@ import ./problems { area_of }
 
 pub data Mistake { message: Text }
 
+// As a field counts them, in UTF-16.
+pub const longest_part_name = 12
+
 // Reads a count such as "8", or names such as "VCC GND OUT". A pin that was there `before` keeps
 // its group, even if it has been renamed where it stands. The second GND is the second GND still.
 pub fn read_pins(typed: Str, before: [Pin]) -> List<Pin> fails Mistake {
   // A file can give pins names that wouldn't be read back, such as "V IN".
   if typed == write_pins(before) { return before }
 
-  after = pin_names(typed).map(name => Pin { name })
+  spaced = typed.replace(",", " ")
+  after = counted_or_named(typed, spaced.words().list().map(word => "{word}"))
   List.filled_by(after.size, i => {
     if counterpart(after, i, before) is some(same) { return before[same] }
     is_renamed = after.size == before.size and counterpart(before, i, after) is none
@@ -27,15 +31,15 @@ fn counterpart(pins: [Pin], pin: Size, others: [Pin]) -> Size? {
   find_pin(others, pins[pin].name, number_of(pins, pin))
 }
 
-fn pin_names(typed: Str) -> List<Text> fails Mistake {
-  spaced = typed.replace(",", " ")
-  names: List<Text> = spaced.words().list().map(word => "{word}")
+// As many pins as were typed, if that's a number, and otherwise one for each of the names in it.
+pub fn counted_or_named(typed: Str, names: [Text]) -> List<Pin> fails Mistake {
   count = typed.trim().to_int()
   if not 0 <= (count else names.size) <= max_pins {
     fail Mistake { message: "A part can have from 0 to {max_pins} pins." }
   }
 
-  if count is some(wanted) { List.filled_by(wanted, i => "{i + 1}") } else { names }
+  if count is some(wanted) { return List.filled_by(wanted, i => Pin { name: "{i + 1}" }) }
+  names.map(name => Pin { name })
 }
 
 // The group of each connected pin that there was `before`, and that has none to stand for it

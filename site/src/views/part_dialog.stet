@@ -2,7 +2,7 @@
 import ../rules/millimeters { Millimeters }
 import ../rules/part { Kind, Part, Pin, PinLayout }
 import ../rules/part_entry {
-  free_pose, lost_connections, read_name, read_pins, unused_name, write_pins,
+  free_pose, longest_part_name, lost_connections, read_name, read_pins, unused_name, write_pins,
 }
 import ../rules/pose { Pose }
 import ../state/dialogs
@@ -75,7 +75,7 @@ pub view PartDialog(index: Size?) {
     <Sketch part={@sketch}/>
     <div class="field-pair">
       <label>
-        "Name" <input autofocus maxlength="12" placeholder={@usual_name} value={edit @name}/>
+        "Name" <input autofocus maxlength={longest_part_name} placeholder={@usual_name} value={edit @name}/>
       </label>
       <label>"Description" <input value={edit @description}/></label>
       <label>"Width (mm)" <input required inputmode="decimal" value={edit @width}/></label>
