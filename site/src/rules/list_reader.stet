@@ -1,13 +1,16 @@
 // Reads the list that the engineer typed, and finds all of its mistakes at once.
 import ./design { ClosePair }
-import ./list_text { fields_of, read_text, read_words }
+import ./groups { PinRef }
+import ./list_text { Word, fields_of, read_text, read_words }
 import ./list_values {
   check_part_name, read_description, read_gap, read_kind, read_layout, read_listed_name,
   read_listed_pins, read_size,
 }
+import ./mentions { Mention, clashes_in, connected }
 import ./names { Identity, Names }
 import ./part { Part, Pin }
 import ./part_entry { Mistake }
+import ./pin_names { find_pin, pin_label, pins_called, split_number }
 import ./schematic { Schematic }
 
 pub data LineMistake { line: Size, message: Text }
@@ -26,14 +29,17 @@ pub fn read_list(text: Str, before: Schematic) -> Reading {
 
   var roster = Roster { known: before.part_names() }
   for row in rows.filter(row => row.keyword == :part) { roster.add(row, before.parts, edit notes) }
+  group_rows = rows.filter(row => row.keyword == :group)
+  mentions = read_groups(group_rows, before.group_names(), roster, edit notes)
   close_pairs = read_pairs(rows.filter(row => row.keyword == :close), roster, edit notes)
   if not notes.found.is_empty() { return :faulty(notes.in_order()) }
-  :sound(Schematic { parts: roster.parts, close_pairs })
+  :sound(Schematic { parts: connected(roster.parts, mentions), close_pairs })
 }
 
 // Each kind of line has from `least` to `most` fields after its keyword.
 table Keyword | least: Int | most: Int | contents: Str {
   part        | 5          | 7         | "a name, kind, width, height, layout, pins and any description"
+  group       | 2          | 2         | "a name, and then one or more pins"
   close       | 2          | 2         | "two parts, and then their largest gap"
 }
 
@@ -118,6 +124,75 @@ fn read_part(name: Str, row: Row, was: read Part?, edit notes: Notes) -> (Part?,
 fn Roster.find(self, name: Str) -> Size? fails Mistake { @places.get(@known.identify(name)) }
 
 fn unknown_part(name: Str) -> Mistake { Mistake { message: "No part line gives {name}." } }
+
+fn read_groups(rows: [Row], known: Names, roster: Roster, edit notes: Notes) -> List<Mention> {
+  var spellings = Map<Identity, Text>(), members = List<(Size, Identity, PinRef)>()
+  for row in rows {
+    notes.attempt(row.line, () => row.check_size()) else continue
+    named = notes.attempt(row.line, () => read_listed_name(read_text(row.field(0)), known))
+    pins = read_members(row, roster, edit notes)
+    name = named else continue
+    identity = notes.attempt(row.line, () => known.identify(name)) else continue
+    if not spellings.has(identity) or known.spellings.has(name) { spellings[identity] = name }
+    for pin in pins { members.push((row.line, identity, pin)) }
+  }
+
+  mentions = members.map(((line, identity, pin)) => {
+    Mention { line, pin, group: spellings.get(identity) else panic("each group has a spelling") }
+  })
+
+  for clash in clashes_in(mentions) {
+    (earlier, later) = (clash.earlier, clash.later)
+    both = "{earlier.group}, on line {earlier.line}, and {later.group}"
+    notes.add(later.line, "{roster.label(later.pin)} can't be in both {both}.")
+  }
+
+  mentions
+}
+
+fn Roster.label(self, ref: PinRef) -> Text {
+  entry = @entries[ref.part]
+  "{entry.name}.{pin_label(entry.pins else panic("a pin was found in them"), ref.pin)}"
+}
+
+fn read_members(row: Row, roster: Roster, edit notes: Notes) -> List<PinRef> {
+  words = notes.attempt(row.line, () => read_words(row.field(1))) else return []
+  if words.is_empty() { notes.add(row.line, "Give at least one pin.") }
+  words.flat_map(word => notes.attempt(row.line, () => roster.find_pins(word)) else [])
+}
+
+// The part's name ends at the first dot that follows a listed one.
+fn Roster.find_pins(self, word: Word) -> List<PinRef> fails Mistake {
+  text = word.text
+
+  // Quotes round the whole of it, as in "LED 1.K", only keep it together.
+  is_bare = not word.dots.is_empty()
+  dots = if is_bare { word.dots } else { dots_in(text) }
+  for dot in dots {
+    part = @find(text[..dot]) else continue
+    entry = @entries[part]
+    pins = entry.pins else return []
+    name = text[dot + 1..]
+    found = pins_meant(pins, name, is_literal: is_bare and word.ends_in_quote)
+    if found.is_empty() { fail Mistake { message: "{entry.name} has no pin {name}." } }
+    return found.map(pin => PinRef { part, pin })
+  }
+
+  if dots.first() is some(dot) { fail unknown_part(text[..dot]) }
+  fail Mistake { message: "{text} isn't a pin. Give its part too, as in U1.VCC." }
+}
+
+fn dots_in(text: Str) -> List<Size> {
+  List.filled_by(text.size, at => Size(at)).filter(at => text[at] == '.')
+}
+
+fn pins_meant(pins: [Pin], name: Str, is_literal: Bool = false) -> List<Size> {
+  if not is_literal and split_number(name) is some((base, number)) {
+    if find_pin(pins, base, number) is some(pin) { return [pin] }
+  }
+
+  pins_called(pins, name)
+}
 
 fn read_pairs(rows: [Row], roster: Roster, edit notes: Notes) -> List<ClosePair> {
   var pairs = List<ClosePair>(), first_lines = Map<(Size, Size), Size>()

@@ -1,5 +1,6 @@
 // A circuit apart from its board: what a list says, and how a design takes it up.
 import ./design { Arrangement, ClosePair, Design }
+import ./groups { groups_of }
 import ./names { Names }
 import ./part { Part }
 import ./part_entry { free_pose }
@@ -12,6 +13,8 @@ pub fn schematic_of(design: Design) -> Schematic {
 }
 
 pub fn Schematic.part_names(self) -> Names { Names(@parts.map(part => part.name)) }
+
+pub fn Schematic.group_names(self) -> Names { Names(groups_of(@parts).map(group => group.name)) }
 
 // For each part, its place among those that there were before, or none if it's new.
 pub fn Schematic.origins_in(self, before: Schematic) -> List<Size?> {
