@@ -12,6 +12,7 @@ import ./views/design_panel { DesignPanel }
 import ./views/export_dialog { ExportDialog }
 import ./views/group_dialog { GroupDialog }
 import ./views/help { Help }
+import ./views/list_dialog { ListDialog }
 import ./views/pair_list { PairDialog }
 import ./views/part_dialog { PartDialog }
 import ./views/stage { Stage }
@@ -55,6 +56,7 @@ view OpenDialog() {
   match shown {
     :help => <Help/>
     :positions => <ExportDialog/>
+    :list => <ListDialog/>
     :part(index) => <PartDialog index={index}/>
     :group(index) => <GroupDialog index={index}/>
     :pair(index) => <PairDialog index={index}/>

@@ -23,7 +23,7 @@ pub fn Schematic.origins_in(self, before: Schematic) -> List<Size?> {
 }
 
 // The design with this circuit in place of its own. No two of the parts may have one name.
-pub fn with_schematic(design: Design, listed: Schematic) -> Design {
+pub fn with_schematic(take design: Design, listed: Schematic) -> Design {
   origins = listed.origins_in(schematic_of(design))
   parts = List.filled_by(origins.size, i => {
     Part { ..listed.parts[i], is_pinned: origins[i] is some(was) and design.parts[was].is_pinned }

@@ -1,6 +1,12 @@
 // Which dialog is open, if any.
 
-pub type Dialog = help | positions | part(index: Size?) | group(index: Size?) | pair(index: Size?)
+pub type Dialog =
+  | help
+  | positions
+  | list
+  | part(index: Size?)
+  | group(index: Size?)
+  | pair(index: Size?)
 
 pub var shown: Dialog? = none
 

@@ -33,7 +33,15 @@ pub view LengthField(label: Str, length: Int, least: Int = 0, most: Int, on.ente
 }
 
 // A click outside doesn't close it, since that would lose a half-filled form.
-pub view FormDialog(title: Str, mistake: Str, children: view(), on.save) {
+pub view FormDialog(
+  title: Str,
+  mistake: Str = "",
+  accept: Str = "Save",
+  can_save: Bool = true,
+  children: view(),
+  on.save,
+  ...dialog,
+) {
   // Saving a form that was filled in for other parts or pairs would undo another tab's work.
   live lists = (project.parts, project.design.close_pairs)
   var lists_at_first = @lists
@@ -48,14 +56,14 @@ pub view FormDialog(title: Str, mistake: Str, children: view(), on.save) {
     dialogs.close()
   }
 
-  <dialog.AlertDialog aria-label={title} on.close={dialogs.close()}>
+  <dialog.AlertDialog aria-label={title} on.close={dialogs.close()} ...>
     <form on.submit={on.save()}>
       <h2>{title}</h2>
       children()
       if not mistake.is_empty() { <p class="bad" role="alert">{mistake}</p> }
       <footer>
         <button type="button" on.click={dialogs.close()}>"Cancel"</button>
-        <button class="primary">"Save"</button>
+        <button class="primary" disabled={not can_save}>{accept}</button>
       </footer>
     </form>
   </dialog.AlertDialog>

@@ -1,5 +1,7 @@
 // The panel in which the design is described, with a tab for each of its lists.
+import icons { Icon }
 import widgets/tabs
+import ../state/dialogs
 import ../state/hand
 import ./board_settings { BoardSettings }
 import ./group_list { GroupList }
@@ -23,6 +25,7 @@ pub view DesignPanel() {
   }
 
   <aside class="panel" aria-label="Design">
+    <button on.click={dialogs.open(:list)}><Icon name={icons.list}/>"Edit as list"</button>
     <tabs.Tabs
       id="topics"
       aria-label="Lists"

@@ -75,7 +75,13 @@ pub view PartDialog(index: Size?) {
     <Sketch part={@sketch}/>
     <div class="field-pair">
       <label>
-        "Name" <input autofocus maxlength={longest_part_name} placeholder={@usual_name} value={edit @name}/>
+        "Name"
+        <input
+          autofocus
+          maxlength={longest_part_name}
+          placeholder={@usual_name}
+          value={edit @name}
+        />
       </label>
       <label>"Description" <input value={edit @description}/></label>
       <label>"Width (mm)" <input required inputmode="decimal" value={edit @width}/></label>
