@@ -1,7 +1,9 @@
 // Editing the whole circuit as a list.
 import json
-import test_tabs { BrowserTab, css, open_tab, wait }
+import test_tabs { BrowserTab, becomes_true, css, open_tab, wait }
 import ./page_helpers { open_crossed, open_with, stored_design }
+import ./rules/board { Board }
+import ./rules/design { Design }
 import ./rules/examples
 import ./rules/fixtures { crossed_design }
 
@@ -35,7 +37,7 @@ fn outcome(tab: BrowserTab) -> List<Text> { tab.texts(css("#outcome p")) }
 // Such as "GND 3 lines", for each group.
 fn line_counts(tab: BrowserTab) -> List<Text> {
   tab.click("Connections")
-  tab.texts(css(".rows .words > span")).map(row => "{row.cut(',').0}")
+  tab.texts(css("[role=tabpanel] .words > span")).map(row => "{row.cut(',').0}")
 }
 
 test "case 1: a list is announced, applied and undone as one step" {
@@ -44,7 +46,7 @@ test "case 1: a list is announced, applied and undone as one step" {
     == ["Adds 4 parts: J1, U1, R1, R2", "Adds 3 groups: GND, OUT, VCC", "Adds 1 pair"]
   tab.click("Apply")
   expect line_counts(tab) == ["GND 3 lines", "OUT 2 lines", "VCC 2 lines"]
-  expect tab.texts(css(".rows .words > small"))[0] == "J1.GND, U1.GND#1, U1.GND#2, R2.2"
+  expect tab.texts(css("[role=tabpanel] .words > small"))[0] == "J1.GND, U1.GND#1, U1.GND#2, R2.2"
   expect tab.count(css(".thread")) == 7 and tab.count(css(".problem")) == 0
   applied = stored_design(tab)
   tab.click("Undo")
@@ -92,6 +94,163 @@ test "case 3: mistakes are shown together, the text stays, and nothing can be ap
   expect tab.is_disabled("Apply") and tab.value("List") == text
   tab.fire_event(css("dialog form"), "submit")
   expect stored_design(tab) == examples.empty_board() and tab.value("List") == text
+}
+
+fn expect_unmoved(before: Design, after: Design, count: Int) {
+  expect after.parts.count(part => before.find(part.name) is not none) == count
+  expect after.board == before.board and after.kept.map(it => it.name) == ["Try 1"]
+  for i, part in after.parts {
+    was = before.find(part.name) else continue
+    expect after.poses[i] == before.poses[was] and part.is_pinned == before.parts[was].is_pinned
+    expect after.kept[0].poses[i] == before.kept[0].poses[was]
+  }
+}
+
+const third_capacitor = """
+  part | C3 | capacitor | 4.4 | 2.2 | two edges | 2
+  group | 3V3 | C3.1
+  group | GND | C3.2
+  """
+
+test "case 4: a new version of the badge keeps the arrangement" {
+  set_time_limit(180s)
+  tab = open_with(examples.weather_badge())
+  tab.set_frame_rate(4)
+  tab.click("Untangle")
+  expect becomes_true(120s, () => tab.is_visible("Untangled. Undo takes it all back."))
+  for step in ["Select R1", "Flip", "Keep this one", "Edit as list"] { tab.click(step) }
+  before = stored_design(tab)
+  var lines = tab.value("List").lines().map(line => "{line}")
+  expect lines.map(line => "{line.cut(' ').0}").join("")
+    == "part".repeat(15) + "group".repeat(15) + "close".repeat(3)
+
+  lines.retain(line => not line.starts_with("part | R4") and not line.starts_with("part | D2"))
+  paste_list(tab, lines.join("\n"))
+  expect [17, 20, 25].map(number => "{lines[number - 1].split('|').list()[1]}")
+    == [" GND ", " LED2 ", " SUN "]
+  expect outcome(tab) == [
+    "Line 17: No part line gives D2.",
+    "Line 20: No part line gives R4.",
+    "Line 20: No part line gives D2.",
+    "Line 25: No part line gives R4.",
+  ]
+
+  _ = lines.remove(19)
+  mended = lines.join("\n").replace(" D2.GND", "").replace(" R4.SUN", "")
+  paste_list(tab, "{mended}\n{third_capacitor}")
+  expect outcome(tab) == [
+    "Removes 2 parts: R4, D2",
+    "Removes 1 group: LED2",
+    "Changes 3 groups: 3V3, GND, SUN",
+    "Adds 1 part: C3",
+  ]
+
+  tab.click("Apply")
+  after = stored_design(tab)
+  expect tab.is_visible("14 parts") and line_counts(tab).size == 14
+  expect line_counts(tab).has("SUN 0 lines")
+  expect_unmoved(before, after, 13)
+  expect after.poses[9].side == :bottom and after.kept[0].poses[9].side == :bottom
+  expect not tab.has_text(css("[aria-label=Checks]"), "C3")
+}
+
+test "case 5: parts that are reordered or resized stay where they were, with their pairs" {
+  tab = open_tab("/")
+  for step in ["Keep this one", "Edit as list"] { tab.click(step) }
+  before = stored_design(tab)
+  lines = tab.value("List").lines().map(line => line.replace("connector | 13", "connector | 40"))
+  paste_list(tab, (lines[..15].reversed() + lines[15..]).join("\n"))
+  expect outcome(tab) == ["Changes 1 part: J2", "Changes the order of the parts"]
+  tab.click("Apply")
+  expect tab.texts(css(".tag"))[0] == "D2"
+  expect_unmoved(before, stored_design(tab), 15)
+  expect tab.texts(css(".problem"))[..2]
+    == ["J2 is over the board's edge", "J2 is in a screw's clear area"]
+  tab.click("Pairs")
+  expect tab.texts(css("[role=tabpanel] strong")) == ["Y1 and U1", "C2 and U1", "C1 and U2"]
+}
+
+fn add_by_form(tab: BrowserTab, name: Str, description: Str, pins: Str) {
+  tab.click("Add part")
+  for (field, text) in [("Name", name), ("Description", description), ("Pins", pins)] {
+    tab.type(field, text)
+  }
+
+  tab.click("Save")
+}
+
+fn connect_by_form(tab: BrowserTab, name: Str, pins: [Str]) {
+  tab.click("Connect pins")
+  tab.type("Name", name)
+  for pin in pins {
+    tab.type(css("#members"), pin)
+    tab.click(css("[role=option]", text: pin))
+  }
+
+  tab.click("Save")
+}
+
+test "case 6: with awkward names from the forms, the list as it's written changes nothing" {
+  set_time_limit(120s)
+  tab = open_with(examples.empty_board())
+  add_by_form(tab, "LED 1", `10k | 1%, "thin"`, "2")
+  add_by_form(tab, "U.2", "", "P1.0 RESET# A A A#2")
+  add_by_form(tab, "T", "", "3,")
+  add_by_form(tab, "X", "", "1")
+  tab.click("Connections")
+  connect_by_form(tab, "D+ | D-", ["U.2.A#2", "LED 1.1"])
+  connect_by_form(tab, "N", [`U.2."A#2"`, "T.3"])
+  connect_by_form(tab, "Lone", ["U.2.RESET#", "X.1"])
+  for step in ["Parts", "Remove X"] { tab.click(step) }
+  expect groups_of_u1(tab) == ["-", "Lone", "-", "D+ | D-", "N"]
+  saved = tab.stored(:local, "design")
+
+  tab.click("Edit as list")
+  expect outcome(tab) == ["This list changes nothing."]
+  tab.click("Apply")
+  expect tab.count(css("dialog")) == 0 and tab.stored(:local, "design") == saved
+  tab.click("Undo")
+  expect tab.is_visible("Select X")
+}
+
+test "a file's line breaks and tabs get through the text field unchanged" {
+  var design = crossed_design()
+  design.parts[0].name = "a\r\nb"
+  design.parts[0].description = "\tone\rtwo\u{2028}\u{0}\n"
+  tab = open_with(design)
+  tab.click("Edit as list")
+  tab.paste("List", "\n")
+  expect outcome(tab) == ["This list changes nothing."]
+  tab.click("Apply")
+  expect stored_design(tab) == design and tab.is_disabled("Undo")
+}
+
+fn expect_usable(tab: BrowserTab, width: Int) {
+  for target in [css("dialog"), css("#outcome"), "Apply"] {
+    box = tab.bounding_box(target)
+    expect 0.0 <= box.x and box.x + box.width <= F64(width)
+    expect 0.0 <= box.y and box.y + box.height <= 700.0
+  }
+
+  expect not tab.overflows_horizontally(css("dialog"))
+  expect not tab.overflows_horizontally(css("#outcome"))
+}
+
+test "case 7: a chain of 120 resistors is pasted in, in a wide window or a narrow one" {
+  set_time_limit(180s)
+  width = each(1280, 390)
+  parts = List.filled_by(120, i => "part | R{i + 1} | resistor | 4 | 2 | two edges | 2\n").join("")
+  groups = List.filled_by(119, i => "group | N{i + 1} | R{i + 1}.2 R{i + 2}.1\n").join("")
+  tab = open_with(Design { board: Board { name: "Chain", width: 10_000, height: 8000 } })
+  tab.resize(width, 700)
+  tab.click("Edit as list")
+  paste_list(tab, groups)
+  expect outcome(tab).size == 238
+  expect_usable(tab, width)
+  paste_list(tab, parts + groups)
+  expect_usable(tab, width)
+  tab.click("Apply")
+  expect tab.count(css(".thread")) == 119 and tab.count(css(".problem")) == 0
 }
 
 test "Cancel changes nothing, and the list starts afresh next time" {
