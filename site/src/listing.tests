@@ -287,3 +287,16 @@ test "the list closes if another tab changes the circuit, and keeps that tab's m
 
   expect tab.count(css("dialog")) == 0 and stored_design(tab) == theirs
 }
+
+test "the search for suggestions waits while the list is open" {
+  tab = open_crossed()
+  tab.click("Edit as list")
+  var theirs = crossed_design()
+  theirs.place(2, theirs.poses[2].turned(1))
+  tab.store(:local, "design", json.encode(theirs))
+  wait(2s)
+  expect tab.count(css(".suggestion")) == 0
+  tab.click("Cancel")
+  wait(1s)
+  expect tab.count(css(".suggestion")) > 0
+}

@@ -4,6 +4,7 @@ import ../rules/design { Design }
 import ../rules/proposal { Tactic }
 import ../rules/search { Search }
 import ../rules/suggestion { Suggestion }
+import ./dialogs
 import ./motion
 import ./project
 
@@ -33,7 +34,9 @@ pub live previewed: Suggestion? = if @previewed_index is some(index) {
   none
 }
 
+// On a large board, searching behind the list would make typing in it lag.
 task find_suggestions {
+  run while dialogs.shown != :list
   restart on project.saved, @tactics
 
   @previewed_index = none
