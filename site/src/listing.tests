@@ -300,3 +300,12 @@ test "the search for suggestions waits while the list is open" {
   wait(1s)
   expect tab.count(css(".suggestion")) > 0
 }
+
+test "undoing a new order doesn't send the parts gliding from each other's places" {
+  tab = open_crossed()
+  tab.click("Edit as list")
+  paste_list(tab, tab.value("List").lines().reversed().join("\n"))
+  for step in ["Apply", "Undo"] { tab.click(step) }
+  expect tab.attribute(css(".kind-connector"), "transform")
+    == "translate(500 500) rotate(0) scale(1 1)"
+}

@@ -5,13 +5,21 @@ import ./project
 const glide_milliseconds = 220.0
 
 var origins: List<Pose> = []
+var origin_names: List<Text> = []
 var percent = 100
 
-pub live poses = blend(@origins, project.design.poses, @percent)
+live names = project.parts.map(part => part.name)
+
+// An Undo can put other parts at the same places in the list, and then nothing glides.
+pub live poses = if @names == @origin_names {
+  blend(@origins, project.design.poses, @percent)
+} else {
+  project.design.poses
+}
+
 pub live threads = if @percent == 100 { project.threads } else { project.circuit.threads(@poses) }
 
 fn blend(from: [Pose], to: [Pose], share: Int) -> List<Pose> {
-  if from.size != to.size { return to }
   List.filled_by(to.size, i => {
     x = from[i].x + (to[i].x - from[i].x) * share / 100
     y = from[i].y + (to[i].y - from[i].y) * share / 100
@@ -24,6 +32,7 @@ pub action glide() {
   restart if running
 
   @origins = copy @poses
+  @origin_names = copy @names
   @percent = 0
   start = await Window.next_frame()
   while @percent < 100 {
