@@ -24,13 +24,29 @@ test "a tab that missed another's save doesn't write over it" {
   expect stored_design(tab) == theirs
 }
 
-type Edit = turn | remove | form | keep | suggestion | untangle | replace | undo | redo | drag
+type Edit =
+  | turn
+  | remove
+  | form
+  | list
+  | keep
+  | suggestion
+  | untangle
+  | replace
+  | undo
+  | redo
+  | drag
 
 fn make(tab: BrowserTab, kind: Edit) {
   match kind {
     :turn => tab.press_in("R2 on the board", "r")
     :remove => tab.click("Remove R1")
     :form => for step in ["Add part", "Save"] { tab.click(step) }
+    :list => {
+      tab.click("Edit as list")
+      tab.type("List", "")
+      tab.click("Apply")
+    }
     :keep => tab.click("Keep this one")
     :suggestion => tab.click(css(".suggestion:first-child"))
     :untangle => tab.click("Untangle")
