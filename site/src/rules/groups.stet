@@ -102,7 +102,7 @@ spec fn is_regrouped(
 }
 
 // Whether it's the same part with the same pins, whatever groups they're in.
-spec fn is_same_but_for_groups(was: Part, now: Part) -> Bool {
+pub spec fn is_same_but_for_groups(was: Part, now: Part) -> Bool {
   now == Part { ..was, pins: now.pins }
     and now.pins.size == was.pins.size
     and every i, pin in was.pins { now.pins[i].name == pin.name }

@@ -1,4 +1,5 @@
 // A circuit apart from its board: what a list says, and how a design takes it up.
+import unicode
 import ./design { Arrangement, ClosePair, Design }
 import ./groups { groups_of }
 import ./names { Names }
@@ -22,8 +23,39 @@ pub fn Schematic.origins_in(self, before: Schematic) -> List<Size?> {
   @parts.map(part => names.find(part.name))
 }
 
+// It's exactly the name of the part at `was`, or else that's the only part that it matches in any
+// case.
+spec fn is_name_of(name: Text, was: Size, parts: [Part]) -> Bool {
+  parts[was].name == name or every i, part in parts {
+    (unicode.lower(part.name) == unicode.lower(name)) == (i == was)
+  }
+}
+
 // The design with this circuit in place of its own. No two of the parts may have one name.
 pub fn with_schematic(take design: Design, listed: Schematic) -> Design {
+  spec before = old design
+  claim result.parts.size == listed.parts.size and every i, part in listed.parts {
+    result.parts[i] == Part { ..part, is_pinned: result.parts[i].is_pinned }
+  }
+
+  claim result.close_pairs == listed.close_pairs and result.board == before.board
+  claim result.kept.map(it => it.name) == before.kept.map(it => it.name)
+
+  // No part that stays is moved, pinned or unpinned, on the board or in any arrangement.
+  claim every i, part in result.parts {
+    every was in 0..before.parts.size {
+      if is_name_of(part.name, was, before.parts) {
+        result.poses[i] == before.poses[was]
+          and part.is_pinned == before.parts[was].is_pinned
+          and every k, kept in before.kept { result.kept[k].poses[i] == kept.poses[was] }
+      }
+    }
+  }
+
+  claim if listed.parts == before.parts and listed.close_pairs == before.close_pairs {
+    result == before
+  }
+
   origins = listed.origins_in(schematic_of(design))
   parts = List.filled_by(origins.size, i => {
     Part { ..listed.parts[i], is_pinned: origins[i] is some(was) and design.parts[was].is_pinned }
@@ -45,6 +77,10 @@ pub fn with_schematic(take design: Design, listed: Schematic) -> Design {
 
 // A new part keeps clear of all those that stay, at their new sizes, and of the new ones before it.
 fn placed(design: Design, parts: [Part], origins: [Size?]) -> List<Pose> {
+  claim result.size == origins.size and every i, origin in origins {
+    if origin is some(was) { result[i] == design.poses.get(was) }
+  }
+
   var so_far = Design { board: design.board }
   for i, origin in origins {
     if origin is some(was) { so_far.add_part(parts[i], design.poses[was]) }
