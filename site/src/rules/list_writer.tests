@@ -1,4 +1,4 @@
-import ./awkward { Sketch, design_from }
+import ./awkward { Awkward, Sketch, design_from, spelled }
 import ./design { Design }
 import ./examples
 import ./fixtures { crossed_design }
@@ -68,5 +68,22 @@ test "nor with any two short names, as parts, pins and groups at once" {
       design.keep_close(0, 2, 50_000)
       expect_no_change(design)
     }
+  }
+}
+
+test "a list that's damaged anywhere has mistakes on its own lines, or gives a design that's kept" (
+  sketch: Sketch,
+  place: u16,
+  typed: Awkward,
+) {
+  design = design_from(sketch)
+  before = schematic_of(design)
+  written = write_list(before)
+  start = written.first_bytes(Int(place) % (written.size + 1))
+  text = "{start}{spelled(typed)}{written[start.size..]}"
+  match read_list(text, before) {
+    :sound(listed) => expect_no_change(with_schematic(design, listed))
+    :faulty(mistakes) =>
+      expect not mistakes.is_empty() and mistakes.all(it => 1 <= it.line <= text.lines().size)
   }
 }
