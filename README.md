@@ -42,7 +42,7 @@ It's written in Stet, whose pages are experimental. It has only been tried in Ch
 - Only the names of pins mind their case. A part takes the list's spelling. So does a group, from its
   first line, unless another line spells it as it is now.
 - Text that would be misread goes in double quotes, with any quote inside it doubled. Each name has its
-  own, as in `"LED 1".K`. `U2."A#2"` is the pin called A#2, even if U2 has a second A.
+  own quotes, as in `"LED 1".K`. `U2."A#2"` is the pin called A#2, even if U2 has a second A.
 
 **Apply** makes the circuit what the list says, in its order, as one step for Undo. A part whose name was
 there already keeps its position, turn, side, pinning and places in the kept arrangements. Parts that
@@ -60,6 +60,9 @@ on the later line, and a pin that's repeated within one group counts once.
 A file can hold names that the forms would refuse, and the list keeps those as they are. If two parts, or
 two groups, differ only in case, they stay apart, and each has to be spelled exactly. A line break is
 written between two pairs of quotes, as in `"one"\n"two"`.
+
+In the text, Tab types a tab. Escape leaves the text, and a second Escape cancels. The search for
+suggestions waits while the list is open.
 
 ## The rules that it keeps
 
@@ -79,6 +82,9 @@ None says what the page draws, or that a control calls the right function. Page 
 | Checks lists what's wrong. | It finds every overlap, part off the board, blocked screw and pair that's too far apart, and nothing else. | Their wording, and that each is listed only once. |
 | Kept arrangements are ranked, and can be gone back to. | Each is listed once, in order of problems and then effort. Pinned parts stay where they are now, and the rest go where they were. Keeping one, or reading a design, never leaves two of one name. | The figures that they're ranked by, and Forget. |
 | An edit leaves the rest alone. | Adding or removing a part keeps the board, and the others' pins, poses and pairs, in the kept arrangements too. Changing a group changes nothing about the parts but the groups of its old and new members. Setting a pair's limit keeps the other pairs. | The forms, and changing a part's pins. |
+| Applying a list never moves a part that stays. | Given the parts and pairs that were read, the design gets just those, in that order, and keeps its board and its arrangements' names. A part with an old part's name, exactly or in another case that matches no other, keeps its pose, its pinning and its place in each kept arrangement. | Reading the parts and pairs, where new parts land, and what the page says would change. |
+| After Apply, two pins connect exactly when the list puts them in one group. | Given the pins that the group lines mention, a clash is found just when one is put in two groups. If there's none, each pin ends up in the group that mentions it, and the rest in none. | Which pins and group a line's text means, against a plain model, and that a clash or any other mistake stops Apply. |
+| Applying the list as the page wrote it changes nothing. | Applying a design's own parts and pairs gives the same design. | That the written list is read back as those, on generated designs with awkward names. |
 | A design that's opened is the one that was saved. | Any text that decodes as a design is accepted, with the same board, parts and poses, and the same poses in each arrangement. | Its close pairs and the arrangements' names, and that what's written decodes. |
 | The export has every part's position and side. | There's a row for each part, with its name, description, position, rotation and side. | The table and the CSV that are made from the rows. |
 
@@ -152,5 +158,6 @@ In site/src, rules/ has plain types and functions, state/ has the vars, and view
 rules/proofs/ has the proof that the tree is the shortest.
 
 Of Stet's ready-made parts it uses zoomable, data_table, undo, uploads, icons, dialog, toasts, tabs,
-menus, tooltips, shortcuts and MultiSelect. It leaves out extra/panes, since the side panels have to
-drop below the board on a narrow screen, where panes would scroll sideways.
+menus, tooltips, shortcuts, MultiSelect and code_view's CodeField. It leaves out extra/panes, since the
+side panels have to drop below the board on a narrow screen, where panes would scroll sideways. It
+leaves out extra/diff_view too, since a list's changes are told by part and group, and not by line.
