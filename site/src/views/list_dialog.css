@@ -1,5 +1,5 @@
 /* The text takes the height that's left, so that Apply stays in the window. */
-.list-form { width: 56rem; max-width: calc(100vw - 1rem); --code-min-height: max(7rem, 100dvh - 31rem); --code-max-height: var(--code-min-height); }
+.list-form { width: 56rem; max-width: calc(100vw - 1rem); --code-min-height: max(7rem, 100dvh - 32rem); --code-max-height: var(--code-min-height); }
 .list-form form { grid-template-columns: minmax(0, 1fr); gap: 0.6rem; }
 .list-form figure { margin: 0; color: var(--muted-foreground); }
 .list-form figcaption { margin: 0; }
