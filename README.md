@@ -16,14 +16,35 @@ It's written in Stet, whose pages are experimental. It has only been tried in Ch
    Board with its screws. It opens on a tangled example, and New gives an empty board. Or choose
    Edit as list, and type or paste the whole circuit.
 2. **Arrange it.** Drag a part. R turns it, F flips it, P pins it, the arrows nudge it and X lets
-   you type its position. A part can be dropped where it doesn't fit, and Checks then says what's
-   wrong.
+   you type its position. With Bring partners on, its close partners come along. A part can be
+   dropped where it doesn't fit, and Checks then says what's wrong.
 3. **Take advice.** Rest on a suggestion to see it, and click to take it. Untangle takes one after
    another until it finds no more. Parts that close pairs tie together can be moved as one piece.
 4. **Compare** arrangements by keeping them. The best has the fewest problems, and then the least
    *wiring effort*: the threads' length in mm, plus 5 for each crossing and 3 for each via.
 5. **Export** every part's center, rotation and side as CSV. The whole design can be saved and
    opened as a file too.
+
+## Bringing partners
+
+The switch under the board, or B, makes a part that's moved by hand take its *partners* along. They're the
+parts that close pairs link to it, directly or through other parts, on either side and however far away.
+The board marks them while the part is selected, and a part that has none moves as usual. The switch is
+off when the page opens, and is neither saved nor a step for Undo.
+
+- A drag, a nudge or a typed position moves them all by the same amount. Only the dragged part snaps to
+  the grid.
+- A drag or a nudge stops where the first of them reaches the board's edge, and slides along it. One that
+  began over an edge goes no further over, and isn't pulled back.
+- A turn swings them all round the selected part's center, and turns each by that quarter.
+- A turn or a typed position may leave parts overhanging. If it would leave a center off the board, even
+  one that's off it already, nothing moves and the page names such a part. The edge itself is on the board.
+- Each is one step for Undo, and Escape cancels a drag for all of them. Flip takes one part alone.
+- A drag keeps the parts that it began with, so B in the middle of one counts from the next move.
+
+**A pinned part still never moves,** so it's nobody's partner, and has none of its own. The links stop at it, as
+a cluster's do, since bringing a part from beyond it would only pull that away from the pinned one. With
+the example's U1 pinned, Y1 moves without C2.
 
 ## The circuit as a list
 
@@ -122,7 +143,7 @@ Its sizes have to be in range, its lists have to agree, and no two parts may hav
   The grid's step is a thirtieth of the longer side, or a quarter of the shorter if that's less.
 - A *cluster* is two or more unpinned parts that close pairs link, directly or through other unpinned
   parts. While Moves is ticked, a suggestion may move all of one as a piece, and turn that by quarters.
-  Its parts still get their own suggestions, and are dragged one at a time.
+  Its parts still get their own suggestions, and are dragged one at a time unless Bring partners is on.
 - A cluster's card names up to three parts, or else the first and how many others. It gives a distance
   only if the piece doesn't turn, since otherwise each part goes a different way.
 - A move takes one part or a whole cluster, and never some of one. So in a chain of four or more, two
@@ -140,6 +161,7 @@ Its sizes have to be in range, its lists have to agree, and no two parts may hav
   One that slept through another's save catches up when it's shown. If it's edited before that, the
   edit is turned down, with a warning. A form closes if another tab changes the parts, their
   connections or the pairs.
+- While a form or another dialog is open, notices show at the top of the window, clear of its buttons.
 - If the browser's copy of the board can't be read, the page says so and offers it as a download.
 - If a file gives two arrangements one name, the later is renamed, as in "Try 1 copy 1". If it lists a
   close pair twice, the tighter limit is kept.
