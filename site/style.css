@@ -33,6 +33,10 @@ input.length { width: 4.6rem; min-width: 0; text-align: end; }
 .app .good { color: var(--good); }
 .app .bad { color: var(--bad); }
 
+/* A dialog is centered, with its buttons last, so they're never in the top of the window.
+   The list sets its own max-height inline. */
+:root:has(:modal) .toasts { --toasts-inset: 1rem 1rem auto auto; max-height: 40dvh !important; overflow-y: auto; }
+
 @media (width < 62rem) {
   .app { height: auto; }
   .app > main { grid-template-columns: minmax(0, 1fr); }
