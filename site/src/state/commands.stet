@@ -11,6 +11,7 @@ pub type Action =
   | pin
   | nudge(Int, Int)
   | type_position
+  | bring_partners
   | let_go
   | undo
   | redo
@@ -26,6 +27,7 @@ pub const all: List<Command<Action>> = [
   Command { id: :nudge(0, 1), label: "Nudge up", keys: "up" },
   Command { id: :nudge(0, -1), label: "Nudge down", keys: "down" },
   Command { id: :type_position, label: "Type a position", keys: "x" },
+  Command { id: :bring_partners, label: "Bring partners, on or off", keys: "b" },
   Command { id: :let_go, label: "Cancel a drag, or deselect", keys: "escape" },
   Command { id: :undo, label: "Undo", keys: "mod+z" },
   Command { id: :redo, label: "Redo", keys: "mod+shift+z" },
@@ -43,6 +45,7 @@ pub fn run(chosen: Action) {
     :pin => hand.toggle_pinned()
     :nudge(across, up) => hand.nudge(across, up)
     :type_position => hand.type_position()
+    :bring_partners => hand.toggle_partners()
     :let_go => if hand.is_dragging { hand.cancel_drag() } else { hand.select(none) }
     :undo => project.step_back()
     :redo => project.step_forward()

@@ -2,6 +2,7 @@
 import widgets/toasts
 import ../rules/design { Design }
 import ../rules/geometry { Area, Point }
+import ../rules/partners { partners_of }
 import ../rules/pose { Pose }
 import ./motion
 import ./project
@@ -28,12 +29,24 @@ data Grip {
 var selected_name: Text? = none
 var grip: Grip? = none
 
+// The switch that has a part take its close partners along.
+pub var brings_partners = false
+
 // The group whose row in the list has the pointer or the focus.
 var lit_name: Text? = none
 
 pub live selected = if @selected_name is some(name) { project.design.find(name) } else { none }
 pub live lit_group = project.circuit.groups.find_where(group => group.name == @lit_name)
 pub live is_dragging = @grip is some(held) and held.gesture == project.gesture
+
+// The parts that would go along with the selected one. No gesture changes who they are.
+pub live partners: List<Size> = if @brings_partners and @selected is some(part) {
+  partners_of(project.saved, part)
+} else {
+  []
+}
+
+pub fn toggle_partners() { @brings_partners = not @brings_partners }
 
 pub fn select(name: Text?) { @selected_name = name }
 

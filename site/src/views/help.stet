@@ -15,6 +15,9 @@ pub view Help() {
     <p>
       "Suggestions never move a pinned part, overlap parts on the same side, or enter the circle round a screw."
     </p>
+    <p>
+      "While Bring partners is on, a part that you move or turn takes along those that close pairs link to it, which are marked in gold. B switches it. A pinned part stays put, and so do those that are linked only through it."
+    </p>
     <shortcuts.Sheet commands={commands.all}/>
     <footer><button on.click={dialogs.close()}>"Close"</button></footer>
   </dialog.Dialog>

@@ -12,6 +12,7 @@
 .thread.faint { opacity: 0.45; }
 
 .selection { fill: none; stroke: #fff; stroke-width: 22; }
+.partner { fill: none; stroke: var(--gold); stroke-width: 36; stroke-dasharray: 90 50; }
 .blocked { fill: #ff404055; stroke: var(--bad); stroke-width: 22; }
 
 .tether { stroke: #ffffff40; stroke-width: 60; stroke-linecap: round; stroke-dasharray: 1 100; }

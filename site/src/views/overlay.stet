@@ -21,6 +21,7 @@ pub view Overlay() {
       } else if hand.selected == i {
         <Halo class="selection" area={area}/>
       }
+      if hand.partners.has(i) { <Halo class="partner" area={area}/> }
       <NameTag part={part} pose={motion.poses[i]}/>
     }
     <Preview/>

@@ -7,6 +7,6 @@
 .shading { pointer-events: none; }
 rect { fill: var(--heat); }
 
-.key { display: flex; flex-wrap: wrap; align-items: center; justify-content: center; gap: 0.3rem 0.8rem; padding: 0.3rem 0.8rem 0.7rem; }
+.key { display: flex; flex-wrap: wrap; align-items: center; justify-content: center; gap: 0.3rem 0.8rem; }
 .scale { display: flex; overflow: hidden; border-radius: 4px; background: #0f4632; }
 .swatch { width: 1.7rem; background: var(--heat); font-size: 0.75rem; text-align: center; }

@@ -2,6 +2,7 @@
 import extra/zoomable { Zoomable }
 import ../rules/millimeters
 import ../rules/wiring { crossing_cost, via_cost }
+import ../state/hand
 import ../state/project
 import ./drawing { Drawing }
 import ./selection_bar { SelectionBar }
@@ -15,9 +16,21 @@ pub view Stage() {
         <div class="centered"><Drawing/></div>
       </Zoomable>
     </div>
-    <ShadingKey/>
+    <div class="switches"><PartnersSwitch/><ShadingKey/></div>
     <SelectionBar/>
   </section>
+}
+
+view PartnersSwitch() {
+  <label>
+    <input
+      type="checkbox"
+      role="switch"
+      checked={hand.brings_partners}
+      on.change={hand.toggle_partners()}
+    />
+    "Bring partners"
+  </label>
 }
 
 view Figures() {
