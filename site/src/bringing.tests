@@ -1,8 +1,10 @@
 // While Bring partners is on, a part takes its close partners along. The cases are the ticket's.
-import test_tabs { BrowserTab, css, open_tab }
-import ./page_helpers { open_with, stored_design }
+import test_tabs { BrowserTab, css, open_tab, wait }
+import ./page_helpers { open_with, point_at, stored_design, threads }
 import ./rules/design { Design }
 import ./rules/examples { weather_badge }
+import ./rules/millimeters
+import ./rules/pose { Pose }
 
 with test_tabs
 
@@ -15,6 +17,37 @@ fn open_bringing(design: Design = weather_badge()) -> BrowserTab {
 
 // The parts that have a partner's mark. Each mark is drawn just before its part's name.
 fn marked(tab: BrowserTab) -> List<Text> { tab.texts(css(".partner + .name-tag")) }
+
+// Each part that isn't as the badge opens, such as "U1 36 25 180° top".
+fn moved(tab: BrowserTab) -> List<Text> {
+  (design, start) = (stored_design(tab), weather_badge())
+  var found = List<Text>()
+  for i, pose in design.poses {
+    if pose == start.poses[i] { continue }
+    center = "{millimeters.exact(pose.x)} {millimeters.exact(pose.y)}"
+    found.push("{design.parts[i].name} {center} {pose.turn.degrees}° {pose.side.name}")
+  }
+
+  found
+}
+
+// Presses at one spot on the board and goes to another, without letting go.
+fn hold(tab: BrowserTab, from: (F64, F64), to: (F64, F64)) {
+  point_at(tab, from.0, from.1)
+  tab.pointer_down()
+  point_at(tab, to.0, to.1)
+}
+
+fn drag(tab: BrowserTab, from: (F64, F64), to: (F64, F64)) {
+  hold(tab, from, to)
+  tab.pointer_up()
+}
+
+// Where a part is drawn, in hundredths of a millimeter, as in "3100 2200".
+fn drawn_at(tab: BrowserTab, name: Str) -> Text {
+  transform = tab.attribute(css("[aria-label='{name} on the board'] .footprint"), "transform")
+  (transform else "").cut(')').0.replace("translate(", "")
+}
 
 fn with_pinned(name: Str) -> Design {
   var design = weather_badge()
@@ -77,4 +110,106 @@ test "case 8: the switch is in view with the board, in a wide window or a narrow
   expect 0.0 <= board.y and board.y + board.height <= switch.y <= 800.0 - switch.height
   expect 0.0 <= switch.x <= F64(width) - switch.width
   expect not tab.overflows_horizontally(css("html"))
+}
+
+test "case 1: a drag takes the partners and their threads along, as one step" {
+  set_time_limit(120s)
+  tab = open_bringing()
+  for step in ["Select U1", "Pairs"] { tab.click(step) }
+  expect marked(tab) == ["Y1", "C2"]
+  (gaps, threads_before) = (tab.texts(css(".rows small")), threads(tab))
+  hold(tab, (31.0, 22.0), (36.0, 25.0))
+
+  // This is the one from U1's XIN to Y1's.
+  expect threads_before.has("3205 1715 3915 1600")
+  expect threads(tab).has("3705 2015 4415 1900")
+  tab.pointer_up()
+  expect moved(tab) == ["U1 36 25 180° top", "Y1 46.5 19 0° top", "C2 28 9.5 0° top"]
+  expect gaps.size == 3 and tab.texts(css(".rows small")) == gaps
+  tab.click("Undo")
+  expect moved(tab).is_empty() and tab.is_disabled("Undo") and tab.is_checked("Bring partners")
+  wait(1s)
+  tab.press("b")
+  expect marked(tab).is_empty()
+  drag(tab, (31.0, 22.0), (36.0, 25.0))
+  expect moved(tab) == ["U1 36 25 180° top"]
+}
+
+test "case 2: a nudge moves them all, from any of them" {
+  tab = open_bringing()
+  tab.click("Select Y1")
+  tab.press("up")
+  expect moved(tab) == ["U1 31 22.5 180° top", "Y1 41.5 16.5 0° top", "C2 23 7 0° top"]
+  tab.click("Undo")
+  expect moved(tab).is_empty() and tab.is_disabled("Undo")
+}
+
+test "case 3: a drag stops where the first of them reaches the edge, and slides along it" {
+  tab = open_bringing()
+  drag(tab, (31.0, 22.0), (35.0, 5.0))
+  stopped: List<Text> = ["U1 35 16.6 180° top", "Y1 45.5 10.6 0° top", "C2 27 1.1 0° top"]
+  expect moved(tab) == stopped and not tab.has_text(css("[aria-label=Checks]"), "edge")
+  tab.press("down")
+  expect moved(tab) == stopped
+  tab.click("Undo")
+  expect moved(tab).is_empty() and tab.is_disabled("Undo")
+}
+
+test "case 7: Escape cancels the drag for all of them, and a part with no partners goes alone" {
+  tab = open_bringing()
+  hold(tab, (49.0, 30.0), (46.0, 30.0))
+  expect ["U2", "C1", "U1"].map(it => drawn_at(tab, it)) == ["4600 3000", "4500 3550", "3100 2200"]
+  tab.press("escape")
+  point_at(tab, 45.0, 30.0)
+  tab.pointer_up()
+  expect ["U2", "C1"].map(it => drawn_at(tab, it)) == ["4900 3000", "4800 3550"]
+  expect moved(tab).is_empty() and tab.is_disabled("Undo")
+  drag(tab, (52.0, 13.0), (50.0, 10.0))
+  expect moved(tab) == ["R1 50 10 0° top"]
+}
+
+test "only the dragged part snaps, and a partner that began over an edge can go back there" {
+  var design = weather_badge()
+  design.place(2, Pose { x: 3113, y: 2200, turn: :half })
+  design.place(8, Pose { x: 2307, y: 50 })
+  tab = open_bringing(design)
+  hold(tab, (31.13, 22.0), (35.0, 25.0))
+  expect drawn_at(tab, "C2") == "2694 350"
+  point_at(tab, 35.0, 15.0)
+  tab.pointer_up()
+  expect moved(tab) == ["U1 35 22 180° top", "Y1 45.37 16 0° top", "C2 26.94 0.5 0° top"]
+}
+
+test "with no partners, a part that's dragged from over an edge is pulled in, as usual" {
+  var design = weather_badge()
+  design.place(9, Pose { x: 5950, y: 1300 })
+  tab = open_bringing(design)
+  drag(tab, (59.0, 13.0), (59.0, 16.0))
+  expect moved(tab) == ["R1 57.8 16 0° top"]
+}
+
+test "a pinned partner stays, and dragging a pinned part moves nothing" {
+  tab = open_bringing(with_pinned("C2"))
+  drag(tab, (23.0, 6.5), (25.0, 10.0))
+  tab.press("up")
+  expect moved(tab).is_empty()
+
+  // Nor does it hold the others back from the edge.
+  drag(tab, (31.0, 22.0), (31.0, 12.0))
+  expect moved(tab) == ["U1 31 12 180° top", "Y1 41.5 6 0° top"]
+}
+
+test "a drag keeps the parts that it began with, whatever B does meanwhile" {
+  tab = open_bringing()
+  hold(tab, (49.0, 30.0), (47.0, 30.0))
+  tab.press("b")
+  expect marked(tab) == ["C1"] and not tab.is_checked("Bring partners")
+  point_at(tab, 46.0, 30.0)
+  tab.pointer_up()
+  expect moved(tab) == ["U2 46 30 0° top", "C1 45 35.5 0° top"] and marked(tab).is_empty()
+  hold(tab, (46.0, 30.0), (44.0, 30.0))
+  tab.press("b")
+  point_at(tab, 43.0, 30.0)
+  tab.pointer_up()
+  expect moved(tab) == ["U2 43 30 0° top", "C1 45 35.5 0° top"] and marked(tab) == ["C1"]
 }

@@ -2,7 +2,7 @@
 import widgets/toasts
 import ../rules/design { Design }
 import ../rules/geometry { Area, Point }
-import ../rules/partners { partners_of }
+import ../rules/partners { partners_of, slide }
 import ../rules/pose { Pose }
 import ./motion
 import ./project
@@ -23,6 +23,10 @@ data Grip {
   pressed_at: Point,
   center: Point,
   seen_at: Point,
+  partners: List<Size>,
+
+  // Partners slide from these, so that one that began over an edge can go back to where it was.
+  poses: List<Pose>,
 }
 
 // A name still means the same part after an Undo or a removal, where an index might not.
@@ -39,11 +43,11 @@ pub live selected = if @selected_name is some(name) { project.design.find(name) 
 pub live lit_group = project.circuit.groups.find_where(group => group.name == @lit_name)
 pub live is_dragging = @grip is some(held) and held.gesture == project.gesture
 
-// The parts that would go along with the selected one. No gesture changes who they are.
-pub live partners: List<Size> = if @brings_partners and @selected is some(part) {
-  partners_of(project.saved, part)
-} else {
-  []
+// The parts that go along with the selected one. A drag keeps those that it began with.
+pub live partners: List<Size> = match @selected {
+  some(part) if @is_dragging and @grip is some(held) and held.piece == :part(part) => held.partners
+  some(part) if @brings_partners => partners_of(project.saved, part)
+  else => []
 }
 
 pub fn toggle_partners() { @brings_partners = not @brings_partners }
@@ -61,7 +65,16 @@ pub fn grab(piece: Piece, pointer: Int, pressed_at: Point) {
 
   seen_at = if piece is :part(part) { motion.poses[part].center() } else { center }
   if piece is :part(part) { select(project.parts[part].name) }
-  @grip = Grip { gesture: project.gesture, piece, pointer, pressed_at, center, seen_at }
+  @grip = Grip {
+    gesture: project.gesture,
+    piece,
+    pointer,
+    pressed_at,
+    center,
+    seen_at,
+    partners: if piece is :part(_) { @partners } else { [] },
+    poses: project.design.poses,
+  }
 }
 
 // `pixel` is how much of the board one of the screen's pixels covers.
@@ -71,14 +84,22 @@ pub fn drag(pointer: Int, to: Point, pixel: F64) {
   tremor = max(F64(grid / 2), tremor_pixels * pixel)
   (across, up) =
     (steadied(to.x - held.pressed_at.x, tremor), steadied(to.y - held.pressed_at.y, tremor))
-  center = if across == 0 and up == 0 {
+  is_click = across == 0 and up == 0
+  wanted = if is_click {
     held.center
   } else {
-    wanted = Point { x: snap(held.seen_at.x, across), y: snap(held.seen_at.y, up) }
-    pulled_inside(project.design, held.piece, wanted)
+    Point { x: snap(held.seen_at.x, across), y: snap(held.seen_at.y, up) }
   }
 
-  project.continue_gesture(design => carry(edit design, held.piece, center))
+  project.continue_gesture(design => {
+    if held.piece is :part(part) and not held.partners.is_empty() {
+      design.poses = held.poses
+      slide(edit design, part, wanted)
+    } else {
+      center = if is_click { wanted } else { pulled_inside(design, held.piece, wanted) }
+      carry(edit design, held.piece, center)
+    }
+  })
 }
 
 // The tremor in a click mustn't pull a part onto the grid, or the board, from a position that was
@@ -140,6 +161,7 @@ pub fn nudge(across: Int, up: Int) {
   move_selected((design, part) => {
     from = design.poses[part].center()
     to = Point { x: from.x + across * grid, y: from.y + up * grid }
+    if not @partners.is_empty() { return slide(edit design, part, to) }
     inside = pulled_inside(design, :part(part), to)
     x = inside.x.clamp(min(from.x, to.x), max(from.x, to.x))
     y = inside.y.clamp(min(from.y, to.y), max(from.y, to.y))
@@ -162,6 +184,7 @@ fn move_selected(move: fn(edit Design, Size)) {
   part = movable_part() else return
   if @is_dragging {
     project.continue_gesture(design => move(edit design, part))
+    if edit @grip is some(held) { held.poses = project.design.poses }
   } else {
     project.change(design => move(edit design, part))
   }
