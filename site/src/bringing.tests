@@ -135,11 +135,21 @@ test "case 1: a drag takes the partners and their threads along, as one step" {
   expect moved(tab) == ["U1 36 25 180° top"]
 }
 
-test "case 2: a nudge moves them all, from any of them" {
+fn enter(tab: BrowserTab, field: Str, text: Str) {
+  tab.type(field, text)
+  tab.press("enter")
+}
+
+test "case 2: a nudge or a typed position moves them all, from any of them, as one step" {
   tab = open_bringing()
   tab.click("Select Y1")
   tab.press("up")
-  expect moved(tab) == ["U1 31 22.5 180° top", "Y1 41.5 16.5 0° top", "C2 23 7 0° top"]
+  nudged = moved(tab)
+  expect nudged == ["U1 31 22.5 180° top", "Y1 41.5 16.5 0° top", "C2 23 7 0° top"]
+  enter(tab, "X", "40.25")
+  expect moved(tab) == ["U1 29.75 22.5 180° top", "Y1 40.25 16.5 0° top", "C2 21.75 7 0° top"]
+  tab.click("Undo")
+  expect moved(tab) == nudged
   tab.click("Undo")
   expect moved(tab).is_empty() and tab.is_disabled("Undo")
 }
@@ -152,6 +162,51 @@ test "case 3: a drag stops where the first of them reaches the edge, and slides 
   tab.press("down")
   expect moved(tab) == stopped
   tab.click("Undo")
+  expect moved(tab).is_empty() and tab.is_disabled("Undo")
+}
+
+test "case 4: a flip takes one part, and a turn swings them all round the selected one" {
+  tab = open_bringing()
+  for step in ["Select C2", "Flip", "Select U1"] { tab.click(step) }
+  expect moved(tab) == ["C2 23 6.5 0° bottom"]
+  tab.press("r")
+  expect moved(tab) == ["U1 31 22 270° top", "Y1 37 32.5 90° top", "C2 46.5 14 90° bottom"]
+  tab.click("Undo")
+  expect moved(tab) == ["C2 23 6.5 0° bottom"]
+  tab.click("Redo")
+  for _ in 0..3 { tab.press("r") }
+  expect moved(tab) == ["C2 23 6.5 0° bottom"]
+}
+
+test "case 5: a typed position may leave a partner overhanging, but not its center off the board" {
+  tab = open_bringing()
+  tab.click("Select U1")
+  enter(tab, "Y", "16")
+  typed = moved(tab)
+  expect typed == ["U1 31 16 180° top", "Y1 41.5 10 0° top", "C2 23 0.5 0° top"]
+  expect tab.is_visible("C2 is over the board's edge") and marked(tab) == ["Y1", "C2"]
+  tab.press_in("U1 on the board", "down")
+  expect moved(tab) == typed
+  tab.press("left")
+  nudged = moved(tab)
+  expect nudged == ["U1 30.5 16 180° top", "Y1 41 10 0° top", "C2 22.5 0.5 0° top"]
+  enter(tab, "Y", "15")
+  expect moved(tab) == nudged and tab.value("Y") == "16.00"
+  expect tab.is_visible("C2's center would be off the board, so nothing moved.")
+}
+
+test "a position that's off the board for the selected part itself names that part" {
+  tab = open_bringing()
+  tab.click("Select U1")
+  enter(tab, "X", "99")
+  expect tab.is_visible("U1's X must be from 0 to 60 mm.")
+  expect moved(tab).is_empty() and tab.value("X") == "31.00"
+}
+
+test "case 6: a turn that would take a center off the board moves nothing" {
+  tab = open_bringing()
+  for step in ["Select C2", "Turn right"] { tab.click(step) }
+  expect tab.is_visible("U1's center would be off the board, so nothing moved.")
   expect moved(tab).is_empty() and tab.is_disabled("Undo")
 }
 
@@ -212,4 +267,31 @@ test "a drag keeps the parts that it began with, whatever B does meanwhile" {
   point_at(tab, 43.0, 30.0)
   tab.pointer_up()
   expect moved(tab) == ["U2 43 30 0° top", "C1 45 35.5 0° top"] and marked(tab) == ["C1"]
+}
+
+test "a turn in the middle of a drag swings them all, and the edge then stops their new shape" {
+  tab = open_bringing()
+  hold(tab, (31.0, 22.0), (33.0, 22.0))
+  tab.press("r")
+  point_at(tab, 55.0, 22.0)
+  tab.pointer_up()
+  turned = moved(tab)
+  expect turned == ["U1 43.4 22 270° top", "Y1 49.4 32.5 90° top", "C2 58.9 14 90° top"]
+  hold(tab, (43.4, 22.0), (30.0, 22.0))
+  for key in ["r", "escape"] { tab.press(key) }
+  tab.pointer_up()
+  expect moved(tab) == turned
+  tab.click("Undo")
+  expect moved(tab).is_empty() and tab.is_disabled("Undo")
+}
+
+test "after a turn in a drag, they stop short of where it began if they no longer fit there" {
+  tab = open_bringing()
+
+  // U1 stops them at the top, and the turn then leaves Y1 0.5 mm over the bottom edge.
+  hold(tab, (23.0, 6.5), (23.0, 24.0))
+  tab.press("shift+r")
+  point_at(tab, 23.0, 6.5)
+  tab.pointer_up()
+  expect moved(tab) == ["U1 38.5 13 90° top", "Y1 32.5 2.5 270° top", "C2 23 21 270° top"]
 }

@@ -2,7 +2,7 @@
 import widgets/toasts
 import ../rules/design { Design }
 import ../rules/geometry { Area, Point }
-import ../rules/partners { partners_of, slide }
+import ../rules/partners { partners_of, slide, swing }
 import ../rules/pose { Pose }
 import ./motion
 import ./project
@@ -147,14 +147,24 @@ pub fn cancel_drag() {
 }
 
 pub fn turn(quarters: Int) {
-  move_selected((design, part) => design.place(part, design.poses[part].turned(quarters)))
+  move_selected((design, part) => put(edit design, part, design.poses[part].center(), quarters))
 }
 
 pub fn flip() {
   move_selected((design, part) => design.place(part, design.poses[part].flipped()))
 }
 
-pub fn set_pose(pose: Pose) { move_selected((design, part) => design.place(part, pose)) }
+pub fn set_center(center: Point) {
+  move_selected((design, part) => put(edit design, part, center, 0))
+}
+
+fn put(edit design: Design, part: Size, center: Point, quarters: Int) {
+  if @partners.is_empty() {
+    design.place(part, Pose { ..design.poses[part].turned(quarters), x: center.x, y: center.y })
+  } else if swing(edit design, part, center, quarters) is some(stranded) {
+    toasts.show("{design.parts[stranded].name}'s center would be off the board, so nothing moved.")
+  }
+}
 
 // The board's edge may cut the step short, but never sends a part that's over it another way.
 pub fn nudge(across: Int, up: Int) {

@@ -12,12 +12,21 @@ pub view Tool(label: Str, children: view(), ...button) {
   </button>
 }
 
-// A field in millimeters, which sends a length only if it's within the limits.
-pub view LengthField(label: Str, length: Int, least: Int = 0, most: Int, on.enter: Int, ...input) {
+// A field in millimeters, which sends a length only if it's within the limits. Otherwise it says
+// what they are, with `whose` before its label.
+pub view LengthField(
+  label: Str,
+  whose: Str = "",
+  length: Int,
+  least: Int = 0,
+  most: Int,
+  on.enter: Int,
+  ...input,
+) {
   fn enter(typed: Millimeters) {
     if least <= typed.units <= most { return on.enter(typed.units) }
     toasts.show(
-      "{label} must be from {millimeters.exact(least)} to {millimeters.exact(most)} mm.",
+      "{whose}{label} must be from {millimeters.exact(least)} to {millimeters.exact(most)} mm.",
       kind: :warning,
     )
   }

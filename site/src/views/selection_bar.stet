@@ -1,5 +1,6 @@
 // The controls for the selected part.
 import icons { Icon }
+import ../rules/geometry { Point }
 import ../rules/part { Part }
 import ../rules/pose { Pose }
 import ../state/hand
@@ -38,6 +39,9 @@ pub view SelectionBar() {
 view Controls(part: Part, pose: Pose) {
   live board = project.design.board
 
+  // When several parts would move, a refusal has to say which one would leave the board.
+  live whose: Text = if hand.partners.is_empty() { "" } else { "{part.name}'s " }
+
   <span class="identity">
     <strong>{part.name}</strong> " {pose.side.name}, {pose.turn.degrees}°"
   </span>
@@ -46,18 +50,20 @@ view Controls(part: Part, pose: Pose) {
     <LengthField
       id="selection-x"
       label="X"
+      whose={@whose}
       length={pose.x}
       most={@board.width}
       disabled={part.is_pinned}
-      on.enter={hand.set_pose(Pose { ..pose, x: value })}
+      on.enter={hand.set_center(Point { x: value, y: pose.y })}
     />
     "Y"
     <LengthField
       label="Y"
+      whose={@whose}
       length={pose.y}
       most={@board.height}
       disabled={part.is_pinned}
-      on.enter={hand.set_pose(Pose { ..pose, y: value })}
+      on.enter={hand.set_center(Point { x: pose.x, y: value })}
     />
   </span>
   <span class="set">
