@@ -1,10 +1,13 @@
 // While Bring partners is on, a part takes its close partners along. The cases are the ticket's.
+import random
 import test_tabs { BrowserTab, css, open_tab, wait }
 import ./page_helpers { open_with, point_at, stored_design, threads }
 import ./rules/design { Design }
 import ./rules/examples { weather_badge }
+import ./rules/fixtures { crossed_design, two_pin_part }
 import ./rules/millimeters
 import ./rules/pose { Pose }
+import ./rules/problems { gap_of }
 
 with test_tabs
 
@@ -294,4 +297,29 @@ test "after a turn in a drag, they stop short of where it began if they no longe
   point_at(tab, 23.0, 6.5)
   tab.pointer_up()
   expect moved(tab) == ["U1 38.5 13 90° top", "Y1 32.5 2.5 270° top", "C2 23 21 270° top"]
+}
+
+test "random keys move no pinned or unlinked part, and never change the gap between partners" {
+  set_time_limit(120s)
+
+  // R1 is tied to R2 and to the pinned J1, and R3 only to J1.
+  var start = crossed_design()
+  start.add_part(two_pin_part("R3", none, none), Pose { x: 2000, y: 2000 })
+  start.place(2, Pose { x: 1100, y: 150, side: :bottom })
+  for (one, other) in [(0, 1), (1, 2), (0, 3)] { start.keep_close(one, other, 500) }
+  tab = open_bringing(start)
+  keys = ["left", "right", "up", "down", "r", "shift+r"]
+  var rng = random.new(each(1, 2, 3))
+  for _ in 0..80 {
+    (part, key) = (rng.below(4), keys[rng.below(keys.size)])
+    before = stored_design(tab)
+    tab.press_in("{start.parts[part].name} on the board", key)
+    after = stored_design(tab)
+    expect after.poses[0] == before.poses[0]
+    expect part == 1 or part == 2 or after.poses[1..3] == before.poses[1..3]
+    expect part == 3 or after.poses[3] == before.poses[3]
+    pair = start.close_pairs[1]
+    expect gap_of(after, after.poses, pair) == gap_of(start, start.poses, pair)
+    expect after.parts == start.parts and after.poses[1].turn == after.poses[2].turn
+  }
 }
