@@ -107,7 +107,7 @@ spec fn is_moved(was: Pose, now: Pose, way: Segment, turns: Bool) -> Bool {
 
 // A pose as it's seen from a part that faces along its own x axis: how far ahead it is, how far to
 // the left, how it's turned and its side.
-spec fn seen_from(origin: Pose, pose: Pose) -> (Int, Int, Int, Side) {
+pub spec fn seen_from(origin: Pose, pose: Pose) -> (Int, Int, Int, Side) {
   (across, up) = (pose.x - origin.x, pose.y - origin.y)
   (
     across * cosine(origin.turn) + up * sine(origin.turn),
