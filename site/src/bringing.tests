@@ -323,3 +323,12 @@ test "random keys move no pinned or unlinked part, and never change the gap betw
     expect after.parts == start.parts and after.poses[1].turn == after.poses[2].turn
   }
 }
+
+test "a flip in the middle of a drag takes one part, which stays flipped as they all go on" {
+  tab = open_bringing()
+  hold(tab, (49.0, 30.0), (47.0, 30.0))
+  tab.press("f")
+  point_at(tab, 46.0, 30.0)
+  tab.pointer_up()
+  expect moved(tab) == ["U2 46 30 0° bottom", "C1 45 35.5 0° top"]
+}
