@@ -73,9 +73,11 @@ test "the switch starts off, B works it too, and it's neither saved nor a step f
   expect not tab.is_checked("Bring partners")
 }
 
-test "Help tells of B" {
+test "Help tells of B, and opens at its top though it's taller than the window" {
   tab = open_tab("/")
+  tab.resize(1280, 800)
   tab.click("Help")
+  expect tab.bounding_box(css("dialog h2")).y > tab.bounding_box(css("dialog")).y
   expect tab.has_text(css("dl.shortcuts"), "Bring partners, on or off")
   expect tab.has_text(css("dialog"), "B switches it.")
 }

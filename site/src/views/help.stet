@@ -5,7 +5,8 @@ import ../state/dialogs
 
 pub view Help() {
   <dialog.Dialog aria-label="How it works" on.close={dialogs.close()}>
-    <h2>"How it works"</h2>
+    // Otherwise Close would get the focus, and a short window would open scrolled down to it.
+    <h2 tabindex="-1" autofocus>"How it works"</h2>
     <p>
       "Each group of connected pins is joined by its shortest tree of threads. The shorter they are, and the less they cross, the easier the board will be to wire."
     </p>
