@@ -97,7 +97,10 @@ None says what the page draws, or that a control calls the right function. Page 
 | That tree is the shortest. | No other tree on those pads has a smaller total length, however finely the lines are measured. | The length that's shown, which rounds each line to 0.01 mm. |
 | A suggestion never moves a pinned part, overlaps parts on one side or enters a screw's clear area. | Each part that it changes is unpinned, and ends up on the board, clear of every screw and of every part on its side. It never adds a problem. | That the search finds any. Its turns and swaps are compared with trying them all, on small boards. Its moves are tried on boards of every shape. |
 | A suggestion never pulls a close pair past its limit. | Each pair ends up within its limit, or if it was past that already, no further apart. | That a move meets a limit where there's room, and the space that it leaves. |
-| A cluster moves as one piece. | The parts that a move takes keep their sides, and their places and turns relative to each other, so no gap between them changes. The cluster that's worked out for an unpinned part has no pinned part, and leaves no unpinned partner out. | That it has no part that isn't linked, that a move takes just that cluster, and only while Moves is ticked. |
+| A cluster moves as one piece. | The parts that a move takes keep their sides, and their places and turns relative to each other, so no gap between them changes. The cluster that's worked out for an unpinned part has no pinned part and none that isn't linked, and leaves no unpinned partner out. | That a move takes just that cluster, and only while Moves is ticked. |
+| Parts that are moved together keep their sides, and their places and turns relative to one another. | A part and its partners do, in a drag, a nudge, a turn or a typed position, and no unpinned partner is left behind. | That the page brings them just while the switch is on, its marks, and keys that are pressed during a drag. |
+| A move by hand shifts no part that close pairs don't link to the one that's moved. | A move with partners changes nothing but poses, and none of a part that's pinned or isn't linked. Placing one part changes only its own. | That the page's gestures do no more than that. |
+| Partners stop at the board's edge. | A drag or a nudge with partners puts none of them over an edge, or further over. On each axis it goes only toward the spot that it's given, and gets there unless one of them is at or over the edge ahead. A turn or a typed position is refused just when a center would be off the board, and then nothing changes. Otherwise the part ends up as asked. | The spot that the pointer and the grid give, and the notice that names a part. |
 | With Flips off, every part stays on its side. | No suggestion that the search returns changes a side, unless it was asked for flips. | That the page passes it the boxes that are ticked. |
 | A suggestion does what it shows. | The steps that its preview draws, and the facts that its headline is made from, are the whole change. Taking it makes exactly that change, or none if a part has moved since or it's no longer safe. | The headline's words and distance, the preview's drawing, and that it saves what it says. |
 | Checks lists what's wrong. | It finds every overlap, part off the board, blocked screw and pair that's too far apart, and nothing else. | Their wording, and that each is listed only once. |
@@ -113,8 +116,9 @@ How well the search does isn't proved. Each suggestion is checked when it's made
 and what's proved is that this check allows exactly the safe changes. The claims judge that by the
 outlines in rules/outline.stet, which share no code with the check.
 
-The figures, the shading, the colors, undo, saving, where a drag or a nudge ends and interrupting Untangle are
-only tested. The shading is compared with a slow walk along each thread, on boards of any size.
+The figures, the shading, the colors, undo, saving, where one part's drag or nudge ends, where notices
+lie and interrupting Untangle are only tested. The shading is compared with a slow walk along each thread,
+on boards of any size.
 
 A design that's read from a file or from storage is checked as the page runs, and so is each edit.
 Its sizes have to be in range, its lists have to agree, and no two parts may have the same name.
@@ -131,7 +135,7 @@ Its sizes have to be in range, its lists have to agree, and no two parts may hav
 - When a part's pins are retyped, a pin keeps its group by its name, the second GND taking the second
   GND's, or by its place if it's renamed and their number stays the same. The form warns of any
   connection that would go.
-- A drag keeps a part on the board, but a position that's typed may overhang the edge, and a click or
+- A drag keeps a single part on the board, but a position that's typed may overhang the edge, and a click or
   a nudge doesn't pull it back in.
 - On a touch screen, a touch on the board while X or Y is being typed only saves it.
 - Any part can be pinned. It then can't be moved by hand either, or by going back to an arrangement.
