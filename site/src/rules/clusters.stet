@@ -4,7 +4,6 @@ import ./design { ClosePair, Design }
 // The unpinned parts that are linked to this one, directly or through other unpinned parts. It's
 // among them, and they're in order.
 pub fn cluster_of(design: Design, part: Size) -> List<Size> {
-  require part < design.parts.size
   claim result.has(part)
   claim every member in result { member == part or not design.parts[member].is_pinned }
 
@@ -61,11 +60,14 @@ pub fn cluster_of(design: Design, part: Size) -> List<Size> {
 // The part is unpinned and on this side, and no pair of unpinned parts crosses to the other. So a
 // part isn't linked to it just when some such side leaves that part out.
 pub spec fn is_cut_off_with(design: Design, part: Size, side: [Size]) -> Bool {
-  side.has(part) and not design.parts[part].is_pinned and every pair in design.close_pairs {
-    design.parts[pair.first].is_pinned
-      or design.parts[pair.second].is_pinned
-      or side.has(pair.first) == side.has(pair.second)
-  }
+  part < design.parts.size
+    and side.has(part)
+    and not design.parts[part].is_pinned
+    and every pair in design.close_pairs {
+      design.parts[pair.first].is_pinned
+        or design.parts[pair.second].is_pinned
+        or side.has(pair.first) == side.has(pair.second)
+    }
 }
 
 // If the member is in the pair, its partner is pinned or is a member too.
