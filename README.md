@@ -87,20 +87,22 @@ suggestions waits while the list is open.
 
 ## The rules that it keeps
 
-The proofs are about plain functions, nearly all in site/src/rules, and cover the calls that return.
-None says what the page draws, or that a control calls the right function. Page tests do that.
+The proofs are about the functions that work out each change, nearly all in site/src/rules. They don't
+rule out a crash or a hang. For every rule below, it's only tested that the page draws the answer rightly,
+and that a click, a key or a drag calls the right function and does nothing more.
 
 | Rule | Proved | Only tested |
 |-|-|-|
-| Moving or flipping a part never changes which pins connect. | Placing or dragging a part, taking a suggestion and going back to an arrangement change no part's pins or groups, and move no pinned part. | That the page's gestures do no more than that, in generated sessions. |
+| Moving or flipping a part never changes which pins connect. | Placing or dragging a part, taking a suggestion and going back to an arrangement change no part's pins or groups, and move no pinned part. | Whole sessions of moves on the page. |
 | Each group is drawn with exactly one line fewer than its pins. | Each connected pin is listed once, in the group that it names. A group gets that many threads, which join up all of its pins. None is repeated, goes from a pin to itself or ends on another group's pin. Each runs from the middle of one pad to the middle of the other. | Where pads are on a part, beyond being inside it, and that the browser draws them where the threads end. |
 | That tree is the shortest. | No other tree on those pads has a smaller total length, however finely the lines are measured. | The length that's shown, which rounds each line to 0.01 mm. |
 | A suggestion never moves a pinned part, overlaps parts on one side or enters a screw's clear area. | Each part that it changes is unpinned, and ends up on the board, clear of every screw and of every part on its side. It never adds a problem. | That the search finds any. Its turns and swaps are compared with trying them all, on small boards. Its moves are tried on boards of every shape. |
 | A suggestion never pulls a close pair past its limit. | Each pair ends up within its limit, or if it was past that already, no further apart. | That a move meets a limit where there's room, and the space that it leaves. |
 | A cluster moves as one piece. | The parts that a move takes keep their sides, and their places and turns relative to each other, so no gap between them changes. The cluster that's worked out for an unpinned part has no pinned part and none that isn't linked, and leaves no unpinned partner out. | That a move takes just that cluster, and only while Moves is ticked. |
-| Parts that are moved together keep their sides, and their places and turns relative to one another. | A part and its partners do, in a drag, a nudge, a turn or a typed position, and no unpinned partner is left behind. | That the page brings them just while the switch is on, its marks, and keys that are pressed during a drag. |
-| A move by hand shifts no part that close pairs don't link to the one that's moved. | A move with partners changes nothing but poses, and none of a part that's pinned or isn't linked. Placing one part changes only its own. | That the page's gestures do no more than that. |
-| Partners stop at the board's edge. | A drag or a nudge with partners puts none of them over an edge, or further over. On each axis it goes only toward the spot that it's given, and gets there unless one of them is at or over the edge ahead. A turn or a typed position is refused just when a center would be off the board, and then nothing changes. Otherwise the part ends up as asked. | The spot that the pointer and the grid give, and the notice that names a part. |
+| Parts that are moved together keep their sides, and their places and turns relative to one another. | A drag, a nudge, a turn or a typed position moves a part and all its partners as one piece. A pinned part isn't a partner, and nor is one that's linked only through it. | That the page brings them just while the switch is on, its marks, and keys that are pressed during a drag. |
+| A move by hand shifts no part that close pairs don't link to the one that's moved. | A move with partners shifts no part that's pinned or isn't linked, and changes nothing else in the design. Moving a part alone shifts no other. | That Escape and Undo put them all back. |
+| A drag or a nudge with partners stops at the board's edge. | None of them goes over an edge, or further over than it began. Across and up, they go as far as they're asked to, unless one of them meets the edge ahead. | The spot that the pointer and the grid ask for. |
+| A turn or a typed position with partners may overhang, but leaves no center off the board. | If a center would be off the board, nothing moves. Otherwise an unpinned part ends up just as asked. | The notice that names a part. |
 | With Flips off, every part stays on its side. | No suggestion that the search returns changes a side, unless it was asked for flips. | That the page passes it the boxes that are ticked. |
 | A suggestion does what it shows. | The steps that its preview draws, and the facts that its headline is made from, are the whole change. Taking it makes exactly that change, or none if a part has moved since or it's no longer safe. | The headline's words and distance, the preview's drawing, and that it saves what it says. |
 | Checks lists what's wrong. | It finds every overlap, part off the board, blocked screw and pair that's too far apart, and nothing else. | Their wording, and that each is listed only once. |
@@ -109,16 +111,16 @@ None says what the page draws, or that a control calls the right function. Page 
 | Applying a list never moves a part that stays. | Given the parts and pairs that were read, the design gets just those, in that order, and keeps its board and its arrangements' names. A part with an old part's name, exactly or in another case that matches no other, keeps its pose, its pinning and its place in each kept arrangement. | Reading the parts and pairs, where new parts land, and what the page says would change. |
 | After Apply, two pins connect exactly when the list puts them in one group. | Given the pins that the group lines mention, a clash is found just when one is put in two groups. If there's none, each pin ends up in the group that mentions it, and the rest in none. | Which pins and group a line's text means, against a plain model, and that a clash or any other mistake stops Apply. |
 | Applying the list as the page wrote it changes nothing. | Applying a design's own parts and pairs gives the same design. | That the written list is read back as those, on generated designs with awkward names. |
-| A design that's opened is the one that was saved. | Any text that decodes as a design is accepted, with the same board, parts and poses, and the same poses in each arrangement. | Its close pairs and the arrangements' names, and that what's written decodes. |
+| A design that's opened is the one that was saved. | Only the last step: once a file has been read as a design, tidying away its repeats changes neither the board, the parts nor their places, in the kept arrangements too. | Writing the file and reading it back, and its close pairs and arrangements' names. |
 | The export has every part's position and side. | There's a row for each part, with its name, description, position, rotation and side. | The table and the CSV that are made from the rows. |
 
 How well the search does isn't proved. Each suggestion is checked when it's made and again when it's taken,
 and what's proved is that this check allows exactly the safe changes. The claims judge that by the
 outlines in rules/outline.stet, which share no code with the check.
 
-The figures, the shading, the colors, undo, saving, where one part's drag or nudge ends, where notices
+The figures, the shading, the colors, undo, saving, where a part that's moved alone ends up, where notices
 lie and interrupting Untangle are only tested. The shading is compared with a slow walk along each thread,
-on boards of any size.
+on boards of any size. REVIEWS.md has the bugs that are known.
 
 A design that's read from a file or from storage is checked as the page runs, and so is each edit.
 Its sizes have to be in range, its lists have to agree, and no two parts may have the same name.
