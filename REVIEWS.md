@@ -56,3 +56,58 @@ These look deliberate, and README.md gives all but the last. I tried each, and e
   which a program that matches designators won't find.
 - **Untangle saves nothing until it ends or is stopped.** A reload 3 s into the example's took the effort
   from 399.9 back to 919.2, without a warning.
+
+## 2027-01-09, of 9ba8c87, a second look
+
+I drove the built page in Chromium where the review above didn't go: the part, group and pair forms, the
+board's settings, Compare, and an emulated phone. The code hasn't changed, so its three bugs still stand.
+
+- On 36 random boards with pinned parts and tight pairs, each card saved the effort and fixed the problems
+  that it said. Untangle always ended, in 54 s at worst. On a pasted circuit of 64 parts it took 32 s.
+- Nothing was wrong with odd numbers in fields, double clicks, keys in menus and tabs, a click or a drag
+  while a field is half typed, a dropped file, Untangle in two tabs at once, an export table of 260 rows,
+  or carrying on when storage is full, blocked or unreadable.
+
+### Bugs
+
+**1. Renaming one pin moves connections to other pads, without a warning.**
+- Input: on an empty board, apply this list. Then edit U1, change Pins to `LED IO IO IO`, and save.
+
+      part | U1 | chip | 8 | 8 | two edges | IO IO IO IO
+      part | R1 | resistor | 4 | 2 | two edges | 2
+      group | A | U1.IO#1 R1.1
+      group | B | U1.IO#2 R1.2
+
+- Right: pad 1 stays in A and pad 2 in B, since only a name changed. README.md says that a pin keeps its
+  group "by its place if it's renamed and their number stays the same", and that the form warns of any
+  connection that would go.
+- Seen: pad 1 is unconnected, pad 2 is in A, and pad 3, which was unconnected, is in B. The form says
+  nothing, and the threads and suggestions are then for a circuit that she never gave.
+- It also happens when a pin is given a later pin's name. With `NC VCC OUT GND` and GND connected,
+  renaming NC to GND silently moves the connection from pad 4 to pad 1.
+- With `GND VCC OUT GND` in groups AGND and DGND, renaming the first to AGND warns only that a pin leaves
+  DGND. In fact pad 1 is disconnected and pad 4 joins AGND. A test in part_entry.tests expects that shift,
+  by README.md's "the second GND taking the second GND's", but here no pin was reordered.
+
+**2. On a phone, the page is wider than the screen, and the forms' buttons are off the bottom.**
+- Input: open the page in Chromium's mobile emulation with touch, at 360 by 800, and tap Edit as list.
+  A window that's merely narrow, with a mouse, doesn't show it. I had no real phone.
+- Right: the form fits, with Apply and Cancel in view. The page has a layout for such screens, and the
+  ticket's case 8 asks for those buttons to work at once at 390 by 800.
+- Seen: the page is 451 pixels wide on every screen from 360 to 430, with Export partly or almost wholly
+  off its right. The form is cut off at the right, and Apply and Cancel are wholly below the screen.
+  Swiping on the form doesn't bring them up, though swiping on the strip beside it does. Add part's Save
+  and Export's Download CSV are out of view too. At 390 by 800, only the top third of Apply shows.
+- At 320, the first digit of the wiring effort is off the left edge, so 919.2 reads as 19.2.
+
+### For the owner to decide
+
+Both look deliberate, but README.md gives neither.
+
+- **Resizing the board moves screws whose positions were typed, without a word.** On the example, add a
+  screw and type 35 for its X. A width of 100 moves it to 75. A width of 20, and then 60 again, leaves it
+  at 0, on the board's edge. That suits corner screws, but not one that has to match a case.
+- **Adding a part can make the worst arrangement "Best".** A new part goes into every kept arrangement at
+  the spot that's free now. On the example, take the first suggestion and keep that, then Untangle and
+  keep that. Go back to Try 1, and add three parts. The third lands on R3 and D1 in Try 2, so Try 1
+  (effort 879.4) is marked Best over Try 2 (305.6).
