@@ -1,0 +1,53 @@
+// Retyping a part's pins in its form.
+import test_tabs { BrowserTab, css }
+import ./page_helpers { open_with, stored_design }
+import ./rules/fixtures { crossed_design }
+import ./rules/part { Pin }
+
+with test_tabs
+
+// R2 is given these pins, each in the group at its place, where "-" is none.
+fn open_with_pins(names: Str, groups: Str) -> BrowserTab {
+  var design = crossed_design()
+  design.parts[2].pins = []
+  for i, name in names.words().list() {
+    group = groups.words().list()[i]
+    design.parts[2].pins.push(Pin { name, group: if group == "-" { none } else { "{group}" } })
+  }
+
+  open_with(design)
+}
+
+// Returns what the form warned of, and then each pad's group once it has been saved.
+fn retype(tab: BrowserTab, typed: Str) -> (Text, Text) {
+  tab.click("Edit R2")
+  tab.type("Pins", typed)
+  warning = tab.texts(css("dialog .warning")).join(" ")
+  tab.click("Save")
+  (warning, stored_design(tab).parts[2].pins.map(pin => pin.group else "-").join(" "))
+}
+
+test "case 1: renaming a pin moves no connection, and the form says that adding one would" {
+  tab = open_with_pins("IO IO IO IO", "A B - -")
+  expect retype(tab, "LED IO IO IO") == ("", "A B - -")
+  tab.click("Undo")
+  expect retype(tab, "EN IO IO IO IO") == ("This moves A, B to other pads.", "- A B - -")
+}
+
+test "case 2: a pin that takes a later one's name leaves that one's connection alone" {
+  tab = open_with_pins("NC VCC OUT GND", "- - - GND")
+  expect retype(tab, "GND VCC OUT GND") == ("", "- - - GND")
+}
+
+test "case 2: a pin that gives up a later one's name leaves both connections alone" {
+  tab = open_with_pins("GND VCC OUT GND", "AGND - - DGND")
+  expect retype(tab, "AGND VCC OUT GND") == ("", "AGND - - DGND")
+}
+
+test "case 3: the form says which connections would move, and which would go" {
+  tab = open_with_pins("TX RX", "A B")
+  expect retype(tab, "RX TX") == ("This moves A, B to other pads.", "B A")
+  other = open_with_pins("IN OUT", "A B")
+  expect retype(other, "OUT EN")
+    == ("This moves B to another pad. This disconnects a pin from A.", "B -")
+}
