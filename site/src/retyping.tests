@@ -51,3 +51,25 @@ test "case 3: the form says which connections would move, and which would go" {
   expect retype(other, "OUT EN")
     == ("This moves B to another pad. This disconnects a pin from A.", "B -")
 }
+
+type Name = io | gnd | led
+type Names = List<Name> where it.size <= 4
+type Group = first | second
+type Pads = List<(Name, Group?)> where it.size <= 4
+
+test "whatever is typed, the form names just the groups whose pads then change" (
+  pads: Pads,
+  typed: Names,
+) {
+  was = pads.map(pad => pad.1?.name else "-")
+  tab = open_with_pins(pads.map(pad => pad.0.name).join(" "), was.join(" "))
+  (warning, saved) = retype(tab, typed.map(it => it.name).join(" "))
+  now = saved.words().list()
+  (moving, going) = warning.cut_text("disconnects")
+  for group in Group.all.map(it => it.name) {
+    has_new_pad = now.size.any_below(i => now[i] == group and was.get(i) != group)
+    has_fewer_pads = now.count(it => it == group) < was.count(it => it == group)
+    expect moving.contains(group) == has_new_pad
+    expect (going else "").contains(group) == has_fewer_pads
+  }
+}

@@ -15,6 +15,12 @@ pub const longest_part_name = 12
 // Reads a count such as "8", or names such as "VCC GND OUT". A pin that was there `before` keeps
 // its group, even if it has been renamed where it stands. The second GND is the second GND still.
 pub fn read_pins(typed: Str, before: [Pin]) -> List<Pin> fails Mistake {
+  claim if succeeds and result.size == before.size {
+    every i, pin in result {
+      if pin.name == before[i].name { pin == before[i] }
+    }
+  }
+
   // A file can give pins names that wouldn't be read back, such as "V IN".
   if typed == write_pins(before) { return before }
 

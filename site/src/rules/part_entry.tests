@@ -46,3 +46,44 @@ test "a connection counts as lost even if another of the part's pins is still in
   before = ["1", "2", "3"].map(name => Pin { name, group: "GND" })
   expect lost_connections(before, read_pins("2 EN", before)) == ["GND", "GND"]
 }
+
+type PinName = io | gnd | led
+type PinNames = List<PinName> where it.size <= 6
+
+// For each new pin, the place of the old one that it stands for.
+fn plain_origins(was: [PinName], now: [PinName]) -> List<Size?> {
+  var origins: List<Size?> = List.filled(now.size, none)
+  for i in 0..now.size {
+    if was.size == now.size and was[i] == now[i] { origins[i] = i }
+  }
+
+  for i in 0..now.size {
+    for from in 0..was.size {
+      if origins[i] is none and was[from] == now[i] and not origins.has(from) { origins[i] = from }
+    }
+  }
+
+  for i in 0..now.size {
+    if was.size == now.size and origins[i] is none and not origins.has(i) { origins[i] = i }
+  }
+
+  origins
+}
+
+fn expect_plain_matching(was: [PinName], now: [PinName]) {
+  before = List.filled_by(was.size, i => Pin { name: was[i].name, group: "{i}" })
+  after = read_pins(now.map(it => it.name).join(" "), before)
+  expect after.map(pin => pin.name).join(" ") == now.map(it => it.name).join(" ")
+  expect after.map(pin => pin.group) == plain_origins(was, now).map(it => it.map(from => "{from}"))
+}
+
+test "pins are matched as a plain model matches them" (was: PinNames, now: PinNames) {
+  expect_plain_matching(was, now)
+}
+
+test "so are any four pins that are retyped as four" {
+  fours = List.filled_by(81, n => [1, 3, 9, 27].map(unit => PinName.all[n / unit % 3]))
+  for was in fours {
+    for now in fours { expect_plain_matching(was, now) }
+  }
+}
