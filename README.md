@@ -107,7 +107,8 @@ and that a click, a key or a drag calls the right function and does nothing more
 | A suggestion does what it shows. | The steps that its preview draws, and the facts that its headline is made from, are the whole change. Taking it makes exactly that change, or none if a part has moved since or it's no longer safe. | The headline's words and distance, the preview's drawing, and that it saves what it says. |
 | Checks lists what's wrong. | It finds every overlap, part off the board, blocked screw and pair that's too far apart, and nothing else. | Their wording, and that each is listed only once. |
 | Kept arrangements are ranked, and can be gone back to. | Each is listed once, in order of problems and then effort. Pinned parts stay where they are now, and the rest go where they were. Keeping one, or reading a design, never leaves two of one name. | The figures that they're ranked by, and Forget. |
-| An edit leaves the rest alone. | Adding or removing a part keeps the board, and the others' pins, poses and pairs, in the kept arrangements too. Changing a group changes nothing about the parts but the groups of its old and new members. Setting a pair's limit keeps the other pairs. | The forms, and changing a part's pins. |
+| An edit leaves the rest alone. | Adding or removing a part keeps the board, and the others' pins, poses and pairs, in the kept arrangements too. Changing a group changes nothing about the parts but the groups of its old and new members. Setting a pair's limit keeps the other pairs. | The forms. |
+| Retyping a part's pins never changes a pad's group, or drops a connected pad, unless the form said so first. | Given the pins before and after, the warning names each group that a pad leaves or joins, and none if no pad's group changes. While the number of pins stays the same, one whose name is unchanged at its place is left as it was. | How the other pins are matched, against a plain model. Whether a group that loses a pad is said to move or to go, and that the form shows the warning for the pins that it saves. |
 | Applying a list never moves a part that stays. | Given the parts and pairs that were read, the design gets just those, in that order, and keeps its board and its arrangements' names. A part with an old part's name, exactly or in another case that matches no other, keeps its pose, its pinning and its place in each kept arrangement. | Reading the parts and pairs, where new parts land, and what the page says would change. |
 | After Apply, two pins connect exactly when the list puts them in one group. | Given the pins that the group lines mention, a clash is found just when one is put in two groups. If there's none, each pin ends up in the group that mentions it, and the rest in none. | Which pins and group a line's text means, against a plain model, and that a clash or any other mistake stops Apply. |
 | Applying the list as the page wrote it changes nothing. | Applying a design's own parts and pairs gives the same design. | That the written list is read back as those, on generated designs with awkward names. |
@@ -134,9 +135,11 @@ Its sizes have to be in range, its lists have to agree, and no two parts may hav
 - A screw's circle is kept clear on both sides. Touching isn't overlapping.
 - A part's pins may share a name, which doesn't connect them. The page then numbers them, as in
   U1.GND#2, and puts quotes round another pin's name if it would read as one of those.
-- When a part's pins are retyped, a pin keeps its group by its name, the second GND taking the second
-  GND's, or by its place if it's renamed and their number stays the same. The form warns of any
-  connection that would go.
+- When a part's pins are retyped and their number stays the same, a pin whose name is unchanged at its
+  place keeps its group, or stays unconnected. The others are matched among themselves by name, the
+  second GND taking the second GND's group, and then by place. If the number changes, all go by name alone.
+- Before Save, the form names each group whose connection would move to another pad, or would go. Pads
+  count by their order, so two pins of one group can change places without a warning.
 - A drag keeps a single part on the board, but a position that's typed may overhang the edge, and a click or
   a nudge doesn't pull it back in.
 - On a touch screen, a touch on the board while X or Y is being typed only saves it.

@@ -173,7 +173,7 @@ test "whatever pins are typed, the connections that go are just those that the f
   tab = open_crossed()
   tab.click("Edit J1")
   tab.type("Pins", numbers.map(number => "{number}").join(" "))
-  warning = tab.texts(css("dialog .warning"))
+  warning = tab.texts(css("dialog .warning")).filter(it => not it.starts_with("This moves"))
   tab.click("Save")
   pins = stored_design(tab).parts[0].pins
   lost = ["A", "B"].filter(group => not pins.any(pin => pin.group == group))

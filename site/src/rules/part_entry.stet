@@ -12,8 +12,9 @@ pub data Mistake { message: Text }
 // As a field counts them, in UTF-16.
 pub const longest_part_name = 12
 
-// Reads a count such as "8", or names such as "VCC GND OUT". A pin that was there `before` keeps
-// its group, even if it has been renamed where it stands. The second GND is the second GND still.
+// Reads a count such as "8", or names such as "VCC GND OUT". While there are as many as `before`, a
+// pin whose name is unchanged at its place is left alone, and the rest are matched among
+// themselves.
 pub fn read_pins(typed: Str, before: [Pin]) -> List<Pin> fails Mistake {
   claim if succeeds and result.size == before.size {
     every i, pin in result {
@@ -26,6 +27,18 @@ pub fn read_pins(typed: Str, before: [Pin]) -> List<Pin> fails Mistake {
 
   spaced = typed.replace(",", " ")
   after = counted_or_named(typed, spaced.words().list().map(word => "{word}"))
+  if after.size != before.size { return matched(before, after) }
+
+  retyped = List.filled_by(after.size, i => i).filter(i => after[i].name != before[i].name)
+  others = matched(retyped.map(i => before[i]), retyped.map(i => after[i]))
+  List.filled_by(after.size, i => {
+    at = retyped.find(i) else return before[i]
+    Pin { ..after[i], group: others[at].group }
+  })
+}
+
+// A pin keeps its group by its name, the second GND taking the second GND's, or else by its place.
+fn matched(before: [Pin], after: [Pin]) -> List<Pin> {
   List.filled_by(after.size, i => {
     if counterpart(after, i, before) is some(same) { return before[same] }
     is_renamed = after.size == before.size and counterpart(before, i, after) is none
@@ -48,15 +61,40 @@ pub fn counted_or_named(typed: Str, names: [Text]) -> List<Pin> fails Mistake {
   names.map(name => Pin { name })
 }
 
-// The group of each connected pin that there was `before`, and that has none to stand for it
-// `after`.
-pub fn lost_connections(before: [Pin], after: [Pin]) -> List<Text> {
-  var lost = before.filter_map(pin => pin.group)
-  for group in after.filter_map(pin => pin.group) {
+// The group of each connection that would end up on another pad, and of each that would go.
+pub data Rewiring { moved: List<Text> = [], lost: List<Text> = [] }
+
+pub fn rewiring_between(before: [Pin], after: [Pin]) -> Rewiring {
+  // No pad leaves a group or joins one unless that group is named.
+  claim every pad, pin in before {
+    if pin.group is some(group) and after.get(pad)?.group != group {
+      result.moved.has(group) or result.lost.has(group)
+    }
+  }
+
+  claim every pad, pin in after {
+    if pin.group is some(group) and before.get(pad)?.group != group { result.moved.has(group) }
+  }
+
+  claim if before.map(pin => pin.group) == after.map(pin => pin.group) { result == Rewiring {} }
+
+  moved = groups_only_in(after, before)
+  var lost = groups_only_in(before, after)
+  for group in moved {
     if lost.find(group) is some(at) { _ = lost.remove(at) }
   }
 
-  lost
+  Rewiring { moved, lost }
+}
+
+// The group of each of the pins, unless the same pad is in it among the `others` too.
+fn groups_only_in(pins: [Pin], others: [Pin]) -> List<Text> {
+  var found = List<Text>()
+  for pad, pin in pins {
+    if pin.group is some(group) and others.get(pad)?.group != group { found.push(group) }
+  }
+
+  found
 }
 
 // The reverse of `read_pins`. A comma stops a lone name such as "3" from being read as a count.

@@ -26,7 +26,7 @@ test "pins that share a name keep their groups in order" {
   expect grounds_after("OUT GND GND GND") == "OUT=B GND=A GND=C GND="
   expect grounds_after("GND OUT") == "GND=A OUT=B"
   expect grounds_after("GND OUT AGND") == "GND=A OUT=B AGND=C"
-  expect grounds_after("AGND OUT GND") == "AGND= OUT=B GND=A"
+  expect grounds_after("AGND OUT GND") == "AGND=A OUT=B GND=C"
 }
 
 test "pins that a file named, and the form couldn't have, stay connected if they aren't retyped" {
@@ -44,7 +44,12 @@ expect unused_name("R", ["r1", "R3"]) == "R2"
 
 test "a connection counts as lost even if another of the part's pins is still in that group" {
   before = ["1", "2", "3"].map(name => Pin { name, group: "GND" })
-  expect lost_connections(before, read_pins("2 EN", before)) == ["GND", "GND"]
+  expect rewiring_between(before, read_pins("2 EN", before)) == Rewiring { lost: ["GND", "GND"] }
+}
+
+test "pins of one group can change places without a warning, since no pad changes" {
+  before = ["1", "2"].map(name => Pin { name, group: "GND" })
+  expect rewiring_between(before, read_pins("2 1", before)) == Rewiring {}
 }
 
 type PinName = io | gnd | led

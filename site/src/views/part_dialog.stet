@@ -2,7 +2,7 @@
 import ../rules/millimeters { Millimeters }
 import ../rules/part { Kind, Part, Pin, PinLayout }
 import ../rules/part_entry {
-  free_pose, longest_part_name, lost_connections, read_name, read_pins, unused_name, write_pins,
+  Rewiring, free_pose, longest_part_name, read_name, read_pins, rewiring_between, unused_name, write_pins,
 }
 import ../rules/pose { Pose }
 import ../state/dialogs
@@ -37,11 +37,11 @@ pub view PartDialog(index: Size?) {
   live taken = project.parts.map(part => part.name).filter(other => other != @original.name)
   live usual_name = unused_name(@kind.prefix, @taken)
   live pins: List<Pin> = read_pins(@typed_pins, @original.pins) catch _ { [] }
-  live lost: List<Text> = lost_connections(
+  live rewiring = rewiring_between(
     @original.pins,
     read_pins(@typed_pins, @original.pins),
   ) catch _ {
-    []
+    Rewiring {}
   }
 
   live sketch = Part {
@@ -106,14 +106,26 @@ pub view PartDialog(index: Size?) {
         "A count such as 8, or names such as VCC GND OUT. They go counterclockwise from the square pad."
       </small>
     </label>
-    if not @lost.is_empty() {
-      groups = Set.of(@lost).map(group => group).join(", ")
-      <p class="alert warning" role="status">
-        "This disconnects {if @lost.size == 1 { "a pin" } else { "pins" }} from {groups}."
-      </p>
-    }
+    <RewiringWarning rewiring={@rewiring}/>
   </FormDialog>
 }
+
+view RewiringWarning(rewiring: Rewiring) {
+  (moved, lost) = (rewiring.moved, rewiring.lost)
+  if not moved.is_empty() {
+    <p class="alert warning" role="status">
+      "This moves {listed(moved.sorted())} to {if moved.size == 1 { "another pad" } else { "other pads" }}."
+    </p>
+  }
+
+  if not lost.is_empty() {
+    <p class="alert warning" role="status">
+      "This disconnects {if lost.size == 1 { "a pin" } else { "pins" }} from {listed(lost)}."
+    </p>
+  }
+}
+
+fn listed(groups: [Text]) -> Text { Set.of(groups).map(group => group).join(", ") }
 
 view Sketch(part: Part) {
   <svg
