@@ -166,6 +166,9 @@ Its sizes have to be in range, its lists have to agree, and no two parts may hav
 - A swap between parts on opposite sides flips both, so it's only offered while Flips is ticked.
 - Any edit, a drag or Undo stops Untangle, and what it had done is one step. Another tab's save stops
   it too, and then what it had done is dropped.
+- Undo reaches back 200 steps, and each nudge is one. It forgets them all when you leave or reload the
+  page, or another tab changes the board. So the question before New or Open replaces the board gives those
+  limits, and has a button that downloads the open board first.
 - All tabs share one board, so New or Open in one replaces it in all, and only that tab can undo it.
   One that slept through another's save catches up when it's shown. If it's edited before that, the
   edit is turned down, with a warning. A form closes if another tab changes the parts, their

@@ -1,4 +1,3 @@
-import widgets/dialog
 import widgets/shortcuts
 import widgets/toasts
 import widgets/tooltips
@@ -15,6 +14,7 @@ import ./views/help { Help }
 import ./views/list_dialog { ListDialog }
 import ./views/pair_list { PairDialog }
 import ./views/part_dialog { PartDialog }
+import ./views/replace_dialog { ReplaceDialog }
 import ./views/stage { Stage }
 import ./views/top_bar { TopBar }
 
@@ -37,7 +37,7 @@ view Page() {
       </aside>
     </main>
     <OpenDialog/>
-    <dialog.ConfirmDialog/>
+    <ReplaceDialog/>
     <toasts.ToastList/>
     <tooltips.Tooltips/>
   </div>

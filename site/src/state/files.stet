@@ -1,13 +1,14 @@
 // Files that are downloaded or opened, and starting over.
 import browser
 import json
-import widgets/dialog
 import widgets/toasts
 import ../rules/design { Design }
 import ../rules/design_file { read_design }
 import ../rules/placements { placements_of, to_csv }
 import ./hand
 import ./project
+
+pub var offered: Design? = none
 
 fn download(text: Str, ending: Str) {
   name = project.design.board.name.trim()
@@ -29,19 +30,21 @@ pub action open_design(file: File) {
 
   text = await Files.read_text(file)
   if text is some(saved) and read_design(saved) is some(design) {
-    replace_design(design)
+    offer_design(design)
   } else {
     toasts.show("That file isn't a design that was saved here.", kind: :error)
   }
 }
 
-pub action replace_design(next: Design) {
-  skip if running
+// Asks whether it should take the open one's place, unless that's being asked of another.
+pub fn offer_design(next: Design) {
+  if @offered is none { @offered = next }
+}
 
-  detail =
-    "It takes the place of the board that's open. Undo brings that back, until you leave the page."
-  if await dialog.confirm("Open “{next.board.name}”?", detail: detail, accept: "Replace") {
-    hand.select(none)
-    project.change(design => design = next)
-  }
+pub fn decline_offer() { @offered = none }
+
+pub fn accept_offer() {
+  next = @offered.take() else return
+  hand.select(none)
+  project.change(design => design = next)
 }

@@ -11,6 +11,8 @@ import ../rules/wiring { Circuit, Effort }
 
 const storage_key = "design"
 
+pub const undo_steps = 200
+
 live store = storage.slot(
   storage_key,
   examples.weather_badge(),
@@ -18,7 +20,7 @@ live store = storage.slot(
   on.outside_change: start_afresh(),
 )
 
-var history = undo.History<Design>.new(max_steps: 200)
+var history = undo.History<Design>.new(max_steps: undo_steps)
 
 // A gesture such as a drag works on this copy, and is saved as a single step when it ends.
 var draft: Design? = none

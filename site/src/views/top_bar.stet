@@ -27,10 +27,10 @@ pub view TopBar() {
 view FileTools() {
   <menus.Menu class="ghost icon" aria-label="New" data-tip="New">
     view label() { <Icon name={icons.file_plus}/> }
-    <menus.MenuItem on.click={files.replace_design(examples.empty_board())}>
+    <menus.MenuItem on.click={files.offer_design(examples.empty_board())}>
       "Empty board"
     </menus.MenuItem>
-    <menus.MenuItem on.click={files.replace_design(examples.weather_badge())}>
+    <menus.MenuItem on.click={files.offer_design(examples.weather_badge())}>
       "Example: a weather badge"
     </menus.MenuItem>
   </menus.Menu>
