@@ -3,6 +3,7 @@ import json
 import test_tabs { BoundingBox, BrowserTab, css, open_blank_tab, wait }
 import ./rules/design { Design }
 import ./rules/examples
+import ./rules/ranking { keep_arrangement }
 
 with test_tabs
 
@@ -26,7 +27,8 @@ fn fits_across(box: BoundingBox, width: Int) -> Bool {
 fn expect_dialog_fits(tab: BrowserTab, width: Int) {
   wait(1s)
   dialog = tab.bounding_box(css("dialog"))
-  expect fits_across(dialog, width) and not tab.overflows_horizontally(css("dialog"))
+  expect fits_across(dialog, width)
+  expect not tab.overflows_horizontally(css("dialog, dialog .data-table"))
   tab.finger_down(css("dialog"), 10.0, dialog.height - 20.0)
   tab.finger_move(css("dialog"), 10.0, 20.0)
   tab.finger_up()
@@ -56,5 +58,70 @@ test "case 5: the example and its forms fit a phone, and their buttons can be ta
     expect_dialog_fits(tab, width)
     tab.tap(button)
     expect tab.count(css("dialog")) == 0
+  }
+}
+
+const long = "W".repeat(60)
+
+// It has the widest names that the forms allow, long words wherever they set no limit, and large
+// figures.
+fn widest_design() -> Design {
+  var design = examples.weather_badge()
+  design.board.name = long
+  design.board.resize(50_000, 50_000)
+  for i in 0..design.parts.size {
+    design.parts[i].name = "WWWWWWWWWW{i}"
+    design.parts[i].description = long
+    for edit pin in design.parts[i].pins {
+      pin.name += long
+      pin.group = pin.group.map(group => group + long)
+    }
+
+    design.poses[i].x *= 8
+    design.poses[i].y *= 12
+  }
+
+  keep_arrangement(edit design)
+  design
+}
+
+fn expect_page_fits(tab: BrowserTab, width: Int) {
+  expect not tab.overflows_horizontally(css("html, .top-bar, .stage, .panel"))
+
+  // What spills out on the left can't be scrolled to, and so doesn't count as overflow.
+  for box in tab.bounding_boxes(css(".top-bar button, .figures > *, .selection-bar > *")) {
+    expect fits_across(box, width)
+  }
+}
+
+test "with the widest of everything, each list and each dialog fits a touch screen of any width" {
+  set_time_limit(240s)
+
+  // The narrowest, and the narrowest of each of the layouts above it.
+  width = each(320, 384, 480, 641, 992)
+  tab = open_on_phone(widest_design(), width)
+  tab.add_file("wide.json", "application/json", json.encode(widest_design()).bytes)
+  tab.press_in("Select WWWWWWWWWW2", "enter")
+  for (list, opener) in [
+    ("Parts", "Edit as list"),
+    ("Parts", "Edit WWWWWWWWWW2"),
+    ("Connections", "Edit GND{long}"),
+    ("Pairs", "Keep close"),
+    ("Board", "Export"),
+    ("Board", "Help"),
+    ("Board", "Open design"),
+  ] {
+    tab.press_in(list, "enter")
+    expect_page_fits(tab, width)
+    if opener == "Open design" {
+      tab.drop_files(css(".figures"), ["wide.json"])
+    } else {
+      tab.press_in(opener, "enter")
+    }
+
+    // This brings up the warnings, which name groups.
+    if opener == "Edit WWWWWWWWWW2" { tab.type("Pins", "GND{long}") }
+    expect_dialog_fits(tab, width)
+    tab.tap(if opener is "Export" | "Help" { "Close" } else { "Cancel" })
   }
 }
