@@ -4,7 +4,7 @@ A page for arranging the parts of a small circuit board before any copper is dra
 connected pins is joined by its shortest tree of straight threads, which redraw as you drag, and the
 board glows where they crowd. It has no server, and saves your work in the browser.
 
-It's written in Stet, whose pages are experimental. It has only been tried in Chromium.
+It's written in Stet, whose pages are experimental. It has only been tried in Chromium, and on no real phone.
 
     stet run --watch    # serves the page
     stet prove          # proves the claims
@@ -120,7 +120,7 @@ and what's proved is that this check allows exactly the safe changes. The claims
 outlines in rules/outline.stet, which share no code with the check.
 
 The figures, the shading, the colors, undo, saving, where a part that's moved alone ends up, where notices
-lie and interrupting Untangle are only tested. The shading is compared with a slow walk along each thread,
+lie, fitting a phone and interrupting Untangle are only tested. The shading is compared with a slow walk along each thread,
 on boards of any size. REVIEWS.md has the bugs that are known.
 
 A design that's read from a file or from storage is checked as the page runs, and so is each edit.
@@ -173,6 +173,8 @@ Its sizes have to be in range, its lists have to agree, and no two parts may hav
   One that slept through another's save catches up when it's shown. If it's edited before that, the
   edit is turned down, with a warning. A form closes if another tab changes the parts, their
   connections or the pairs.
+- The page and its forms fit a screen of 320 pixels or more, and a form that's too tall scrolls. On a narrow
+  screen the figures take two rows, and the export shows a card for each part. The list's text scrolls sideways.
 - While a form or another dialog is open, notices show at the top of the window, clear of its buttons.
 - If the browser's copy of the board can't be read, the page says so and offers it as a download.
 - If a file gives two arrangements one name, the later is renamed, as in "Try 1 copy 1". If it lists a

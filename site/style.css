@@ -30,6 +30,10 @@ button.item:hover, .item[aria-pressed="true"] { background: #edc56522; }
 input.length { width: 4.6rem; min-width: 0; text-align: end; }
 .field-pair { display: grid; grid-template-columns: repeat(2, minmax(0, 1fr)); gap: 0.8rem; }
 
+/* A name can be one long word. */
+dialog { overflow-wrap: anywhere; }
+dialog [role="option"] { white-space: normal; }
+
 .app .good { color: var(--good); }
 .app .bad { color: var(--bad); }
 

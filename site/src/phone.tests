@@ -23,17 +23,21 @@ fn fits_across(box: BoundingBox, width: Int) -> Bool {
   0.0 <= box.x and box.x + box.width <= F64(width)
 }
 
-// The dialog fits, and a swipe up it brings all its buttons into view.
+// The dialog fits, and swiping up it, once for each screenful, brings all its buttons into view.
 fn expect_dialog_fits(tab: BrowserTab, width: Int) {
   wait(1s)
   dialog = tab.bounding_box(css("dialog"))
   expect fits_across(dialog, width)
   expect not tab.overflows_horizontally(css("dialog, dialog .data-table"))
-  tab.finger_down(css("dialog"), 10.0, dialog.height - 20.0)
-  tab.finger_move(css("dialog"), 10.0, 20.0)
-  tab.finger_up()
-  wait(1s)
-  buttons = tab.bounding_boxes(css("dialog footer button"))
+  depth = tab.bounding_box(css("dialog footer")).y - dialog.y
+  for _ in 0..(depth / dialog.height).ceil().to_int_clamped(1, 10) {
+    tab.finger_down(css("dialog"), 10.0, dialog.height - 20.0)
+    tab.finger_move(css("dialog"), 10.0, 20.0)
+    tab.finger_up()
+    wait(1s)
+  }
+
+  buttons = tab.bounding_boxes(css("dialog footer button, dialog > div > button"))
   expect not buttons.is_empty()
   for button in buttons {
     expect fits_across(button, width) and 0.0 <= button.y
@@ -98,7 +102,7 @@ test "with the widest of everything, each list and each dialog fits a touch scre
   set_time_limit(240s)
 
   // The narrowest, and the narrowest of each of the layouts above it.
-  width = each(320, 384, 480, 641, 992)
+  width = each(320, 384, 480, 769, 992)
   tab = open_on_phone(widest_design(), width)
   tab.add_file("wide.json", "application/json", json.encode(widest_design()).bytes)
   tab.press_in("Select WWWWWWWWWW2", "enter")

@@ -1,1 +1,1 @@
-.export { width: 46rem; max-width: calc(100vw - 2rem); overflow-wrap: anywhere; }
+.export { width: 48rem; max-width: calc(100vw - 1rem); }

@@ -42,7 +42,6 @@ pub view ExportDialog() {
       table={@table}
       label="Positions"
       empty="There are no parts yet."
-      cards={false}
       style.max-height="50vh"
     />
     <footer>

@@ -6,5 +6,5 @@
 .list-form figure pre { margin: 0; padding: 0.2rem 0; overflow-x: auto; background: none; font-size: 0.75rem; }
 
 /* Its height is fixed, so that nothing jumps as mistakes come and go. */
-#outcome { height: 8.5rem; overflow-y: auto; overflow-wrap: anywhere; }
+#outcome { height: 8.5rem; overflow-y: auto; }
 #outcome p { margin: 0 0 0.1rem; }

@@ -15,8 +15,8 @@ pub view ReplaceDialog() {
     <p id="replace-detail">
       "It takes the place of the board that's open. Undo can bring that back, but it reaches back only {project.undo_steps} steps, and only until you leave the page or another tab changes the board."
     </p>
+    <div><button on.click={files.download_design()}>"Download the open board"</button></div>
     <footer>
-      <button on.click={files.download_design()}>"Download the open board"</button>
       <button autofocus on.click={files.decline_offer()}>"Cancel"</button>
       <button class="primary" on.click={files.accept_offer()}>"Replace"</button>
     </footer>
