@@ -133,6 +133,8 @@ Its sizes have to be in range, its lists have to agree, and no two parts may hav
 - "On all four edges" fills the edges in turn, so 5, 6 or 9 pins leave the top one bare.
 - "Keep close" on two parts that are a pair already replaces their limit.
 - A screw's circle is kept clear on both sides. Touching isn't overlapping.
+- When the board is resized, each screw follows the nearer edges, even if its position was typed. One
+  that's midway stays midway, and one that would leave the board stops on its edge.
 - A part's pins may share a name, which doesn't connect them. The page then numbers them, as in
   U1.GND#2, and puts quotes round another pin's name if it would read as one of those.
 - When a part's pins are retyped and their number stays the same, a pin whose name is unchanged at its
@@ -165,7 +167,8 @@ Its sizes have to be in range, its lists have to agree, and no two parts may hav
   their sizes add up to an odd number of hundredths, whichever way they lie.
 - A swap between parts on opposite sides flips both, so it's only offered while Flips is ticked.
 - Any edit, a drag or Undo stops Untangle, and what it had done is one step. Another tab's save stops
-  it too, and then what it had done is dropped.
+  it too, and then what it had done is dropped. Nothing is saved until it ends or is stopped, so a reload
+  drops an unfinished Untangle as well, without a warning.
 - Undo reaches back 200 steps, and each nudge is one. It forgets them all when you leave or reload the
   page, or another tab changes the board. So the question before New or Open replaces the board gives those
   limits, and has a button that downloads the open board first.
@@ -175,7 +178,12 @@ Its sizes have to be in range, its lists have to agree, and no two parts may hav
   connections or the pairs.
 - The page and its forms fit a screen of 320 pixels or more, and a form that's too tall scrolls. On a narrow
   screen the figures take two rows, and the export shows a card for each part. The list's text scrolls sideways.
-- While a form or another dialog is open, notices show at the top of the window, clear of its buttons.
+- While a form or another dialog is open, the page's own notices show at the top of the window, clear of
+  its buttons. They go after 5 seconds.
+- Two notices come from Stet itself, and stay at the bottom of the window until they're dismissed. They can
+  cover a field, such as X and Y, or a form's buttons, such as the list's Apply and Cancel on a phone. One
+  is "X: This isn't valid.", or the like, for a position, a board's size or a screw's field that can't be
+  read, such as 2,5 or 12.345. The other is "Your changes couldn't be saved on this device."
 - If the browser's copy of the board can't be read, the page says so and offers it as a download.
 - If a file gives two arrangements one name, the later is renamed, as in "Try 1 copy 1". If it lists a
   close pair twice, the tighter limit is kept.
