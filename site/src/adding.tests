@@ -1,0 +1,55 @@
+// Where new parts land.
+import test_tabs { BrowserTab, css }
+import ./page_helpers { open_with, stored_design }
+import ./rules/board { Board, BoardSize }
+import ./rules/design { Design }
+import ./rules/examples
+import ./rules/pose { Pose }
+
+with test_tabs
+
+fn open_empty(width: BoardSize, height: BoardSize) -> BrowserTab {
+  var design = examples.empty_board()
+  design.board.resize(width, height)
+  open_with(design)
+}
+
+fn add_to_list(tab: BrowserTab, line: Str) {
+  tab.click("Edit as list")
+  text = "{tab.value("List")}\n{line}"
+  tab.type("List", "")
+  tab.paste("List", text)
+  tab.click("Apply")
+}
+
+fn squares(count: Int, kind: Str, size: Int) -> Text {
+  names = List.filled_by(count, i => "D{i + 1}").join(" ")
+  "part | {names} | {kind} | {size} | {size} | two edges | 2"
+}
+
+fn add_three_parts(tab: BrowserTab) {
+  for _ in 0..3 {
+    for step in ["Add part", "Save"] { tab.click(step) }
+  }
+}
+
+test "case 7: on a long, narrow board, each part of a list gets a free spot" {
+  (width, height, count, size) =
+    each((500, 10, 30, 5), (10, 500, 30, 5), (400, 10, 3, 7), (300, 12, 3, 11))
+  tab = open_empty(100 * width, 100 * height)
+  add_to_list(tab, squares(count, "LED", size))
+  expect tab.is_visible("{count} parts") and tab.count(css(".problem")) == 0
+}
+
+test "case 7: so does each from Add part" {
+  tab = open_empty(50_000, 1000)
+  add_three_parts(tab)
+  expect tab.is_visible("3 parts") and tab.count(css(".problem")) == 0
+}
+
+test "case 8: parts that have no free spot land in the middle" {
+  tab = open_with(Design { board: Board { name: "Large", width: 50_000, height: 50_000 } })
+  add_to_list(tab, squares(30, "chip", 200))
+  expect stored_design(tab).poses
+    == [Pose { x: 24_650, y: 24_650 }] + List.filled(29, Pose { x: 25_000, y: 25_000 })
+}
