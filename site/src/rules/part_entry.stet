@@ -1,11 +1,7 @@
-// Turns what's typed about a part into its pins, and finds a new part a name and a place.
+// Turns what's typed about a part into its pins, and finds a new part a name.
 import unicode
-import ./design { Design }
-import ./geometry { Area, squared_distance }
-import ./part { Part, Pin, max_pins }
+import ./part { Pin, max_pins }
 import ./pin_names { find_pin, number_of }
-import ./pose { Pose }
-import ./problems { area_of }
 
 pub data Mistake { message: Text }
 
@@ -120,26 +116,4 @@ pub fn unused_name(prefix: Str, taken: [Text]) -> Text {
   var number = 1
   while taken.any(name => name.equals_no_case_ascii("{prefix}{number}")) { number += 1 }
   "{prefix}{number}"
-}
-
-// The free spot that's nearest the middle of the board, or the middle itself if there's none.
-pub fn free_pose(design: Design, part: Part) -> Pose {
-  board = design.board
-  middle = Pose { x: board.width / 2, y: board.height / 2 }
-  spacing = (max(board.width, board.height) / 60).round_up(50)
-  var free = List<Pose>()
-  for column in 0..=board.width / spacing {
-    for row in 0..=board.height / spacing {
-      pose = Pose { x: column * spacing, y: row * spacing }
-      if is_free(design, part.area(pose)) { free.push(pose) }
-    }
-  }
-
-  free.min_by(pose => squared_distance(pose.center(), middle.center())) else middle
-}
-
-fn is_free(design: Design, area: Area) -> Bool {
-  design.board.holds(area)
-    and not design.board.screws.any(screw => screw.is_blocked_by(area))
-    and not design.parts.size.any_below(part => area.overlaps(area_of(design, design.poses, part)))
 }

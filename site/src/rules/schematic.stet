@@ -2,9 +2,9 @@
 import unicode
 import ./design { Arrangement, ClosePair, Design }
 import ./groups { groups_of }
+import ./landing { free_pose }
 import ./names { Names }
 import ./part { Part }
-import ./part_entry { free_pose }
 import ./pose { Pose }
 
 pub data Schematic { parts: List<Part>, close_pairs: List<ClosePair> }

@@ -1,8 +1,9 @@
 // The form that adds a part or changes one, with a picture that follows what's typed.
+import ../rules/landing { free_pose }
 import ../rules/millimeters { Millimeters }
 import ../rules/part { Kind, Part, Pin, PinLayout }
 import ../rules/part_entry {
-  Rewiring, free_pose, longest_part_name, read_name, read_pins, rewiring_between, unused_name, write_pins,
+  Rewiring, longest_part_name, read_name, read_pins, rewiring_between, unused_name, write_pins,
 }
 import ../rules/pose { Pose }
 import ../state/dialogs

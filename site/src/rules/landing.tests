@@ -1,0 +1,81 @@
+import random
+import ./board { Board, Screw }
+import ./fixtures { two_pin_part }
+
+fn odd_part(name: Str, edit rng: random.Rng) -> Part {
+  Part {
+    ..two_pin_part(name, none, none),
+    width: 50 + rng.below(1000),
+    height: 50 + rng.below(1000),
+  }
+}
+
+fn odd_pose(board: Board, edit rng: random.Rng) -> Pose {
+  pose = Pose { x: rng.below(board.width), y: rng.below(board.height) }.turned(rng.below(4))
+  if rng.chance(0.3) { pose.flipped() } else { pose }
+}
+
+// A strip of odd sizes that lies either way, and may be anything from bare to full.
+fn crowded_strip(edit rng: random.Rng) -> Design {
+  (long, short) = (1000 + rng.below(9000), 1000 + rng.below(400))
+  (width, height) = if rng.chance(0.5) { (long, short) } else { (short, long) }
+  var design = Design { board: Board { name: "Strip", width, height } }
+  for _ in 0..rng.below(4) {
+    spot = odd_pose(design.board, edit rng)
+    design.board.screws.push(Screw { x: spot.x, y: spot.y, clear_diameter: 100 + rng.below(1500) })
+  }
+
+  for number in 0..rng.below(long / 300) {
+    design.add_part(odd_part("R{number}", edit rng), odd_pose(design.board, edit rng))
+  }
+
+  design
+}
+
+fn fits_at(design: Design, part: Part, pose: Pose, minds_bottom: Bool) -> Bool {
+  area = part.area(pose)
+  design.board.holds(area)
+    and not design.board.screws.any(screw => screw.is_blocked_by(area))
+    and not design.parts.size.any_below(i => {
+      (minds_bottom or design.poses[i].side == :top)
+        and area.overlaps(design.parts[i].area(design.poses[i]))
+    })
+}
+
+fn grid_of(board: Board, spacing: Int) -> List<Pose> {
+  var spots = List<Pose>()
+  for x in 0..=board.width by spacing {
+    for y in 0..=board.height by spacing { spots.push(Pose { x, y }) }
+  }
+
+  spots
+}
+
+// It tries every spot, in the order that README.md gives.
+fn plain_landing(design: Design, part: Part) -> Pose {
+  board = design.board
+  middle = Pose { x: board.width / 2, y: board.height / 2 }
+  coarse = grid_of(board, (max(board.width, board.height) / 60).ceil_div(50) * 50)
+  (only_middle, fine) = (List.filled(1, middle), grid_of(board, 50))
+  for (spots, minds_bottom) in [
+    (coarse, true),
+    (only_middle, true),
+    (fine, true),
+    (only_middle, false),
+    (coarse, false),
+    (fine, false),
+  ] {
+    free = spots.filter(spot => fits_at(design, part, spot, minds_bottom))
+    nearest = free.min_by(spot => (spot.x - middle.x).pow(2) + (spot.y - middle.y).pow(2))
+    if nearest is some(spot) { return spot }
+  }
+
+  middle
+}
+
+test "a new part lands where trying every spot would put it" (seed: u32) {
+  var rng = random.new(seed)
+  design = crowded_strip(edit rng)
+  part = odd_part("U1", edit rng)
+  expect free_pose(design, part) == plain_landing(design, part)
+}
