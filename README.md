@@ -142,6 +142,10 @@ Its sizes have to be in range, its lists have to agree, and no two parts may hav
   second GND taking the second GND's group, and then by place. If the number changes, all go by name alone.
 - Before Save, the form names each group whose connection would move to another pad, or would go. Pads
   count by their order, so two pins of one group can change places without a warning.
+- A new part lands unturned and on top, at the free center nearest the middle on a coarse grid, whose step is
+  a sixtieth of the longer side, rounded up to 0.5 mm. Failing that it tries the middle, and then every center on
+  the 0.5 mm grid. It keeps off the parts on the bottom too if it can. If it can't, it tries the middle and
+  the two grids without them. If nothing is free, it goes to the middle.
 - A drag keeps a single part on the board, but a position that's typed may overhang the edge, and a click or
   a nudge doesn't pull it back in.
 - On a touch screen, a touch on the board while X or Y is being typed only saves it.
