@@ -1,5 +1,5 @@
 // Where new parts land.
-import test_tabs { BrowserTab, css }
+import test_tabs { BrowserTab, becomes_true, css, open_tab, wait }
 import ./page_helpers { open_with, stored_design }
 import ./rules/board { Board, BoardSize }
 import ./rules/design { Design }
@@ -52,4 +52,29 @@ test "case 8: parts that have no free spot land in the middle" {
   add_to_list(tab, squares(30, "chip", 200))
   expect stored_design(tab).poses
     == [Pose { x: 24_650, y: 24_650 }] + List.filled(29, Pose { x: 25_000, y: 25_000 })
+}
+
+test "case 6: new parts keep clear of the others in each kept arrangement" {
+  set_time_limit(180s)
+  tab = open_tab("/")
+  tab.set_frame_rate(4)
+  wait(1s)
+  for step in [css(".suggestion:first-child"), "Keep this one", "Untangle"] { tab.click(step) }
+  expect becomes_true(120s, () => tab.is_visible("Untangled. Undo takes it all back."))
+  for step in ["Keep this one", "Go back to Try 1"] { tab.click(step) }
+  before = stored_design(tab)
+
+  add_three_parts(tab)
+  added = stored_design(tab)
+  spots = [Pose { x: 2200, y: 2100 }, Pose { x: 2500, y: 1300 }, Pose { x: 2200, y: 2700 }]
+  expect added.poses == before.poses + spots and added.kept[0].poses == added.poses
+  expect added.kept[1].poses[..17] == before.kept[1].poses + spots[..2]
+  expect tab.texts(css(".kept:first-child .words"))[0].starts_with("Try 2 Best Effort 305.6,")
+  expect tab.count(css(".kept:first-child .bad")) == 0
+
+  for _ in 0..3 { tab.click("Undo") }
+  add_to_list(tab, "part | U4 U5 U6 | chip | 6 | 6 | two edges | 8")
+  expect stored_design(tab) == added
+  tab.click("Undo")
+  expect stored_design(tab) == before
 }
