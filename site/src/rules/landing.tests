@@ -1,6 +1,8 @@
 import random
 import ./board { Board, Screw }
+import ./design { Arrangement }
 import ./fixtures { two_pin_part }
+import ./schematic { Schematic, with_schematic }
 
 fn odd_part(name: Str, edit rng: random.Rng) -> Part {
   Part {
@@ -78,4 +80,50 @@ test "a new part lands where trying every spot would put it" (seed: u32) {
   design = crowded_strip(edit rng)
   part = odd_part("U1", edit rng)
   expect free_pose(design, part) == plain_landing(design, part)
+}
+
+// Some of its parts were pinned after two quite different arrangements were kept.
+fn strip_with_kept(edit rng: random.Rng) -> Design {
+  var design = crowded_strip(edit rng)
+  for name in ["Try 1", "Try 2"] {
+    poses = List.filled_by(design.parts.size, _ => odd_pose(design.board, edit rng))
+    design.kept.push(Arrangement { name, poses })
+  }
+
+  for i in 0..design.parts.size { design.parts[i].is_pinned = rng.chance(0.3) }
+  design
+}
+
+fn add_plainly(design: Design, part: Part) -> Design {
+  pose = plain_landing(design, part)
+  kept = design.kept.map(it => {
+    var gone_back = copy design
+    for i, was in it.poses { gone_back.place(i, was) }
+    there = if fits_at(gone_back, part, pose, false) {
+      pose
+    } else {
+      plain_landing(gone_back, part)
+    }
+
+    Arrangement { name: it.name, poses: it.poses + [there] }
+  })
+
+  Design { ..design, parts: design.parts + [part], poses: design.poses + [pose], kept }
+}
+
+test "a list's new parts land one by one, on the board and in each arrangement, as a plain model has it" (
+  seed: u32,
+) {
+  var rng = random.new(seed)
+  design = strip_with_kept(edit rng)
+
+  // The list may also remove a part and resize another.
+  var expected = copy design
+  if expected.parts.size > 1 {
+    expected.remove_part(0)
+    expected.parts[0].width = 50 + rng.below(1000)
+  }
+
+  for name in ["U1", "U2"] { expected = add_plainly(expected, odd_part(name, edit rng)) }
+  expect with_schematic(design, Schematic { parts: expected.parts, close_pairs: [] }) == expected
 }
