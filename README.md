@@ -146,6 +146,8 @@ Its sizes have to be in range, its lists have to agree, and no two parts may hav
   a sixtieth of the longer side, rounded up to 0.5 mm. Failing that it tries the middle, and then every center on
   the 0.5 mm grid. It keeps off the parts on the bottom too if it can. If it can't, it tries the middle and
   the two grids without them. If nothing is free, it goes to the middle.
+- In each kept arrangement, a new part takes the spot that it gets on the board, if that's free there. Otherwise it
+  lands as it would after going back to that arrangement, with pinned parts where they are now.
 - A drag keeps a single part on the board, but a position that's typed may overhang the edge, and a click or
   a nudge doesn't pull it back in.
 - On a touch screen, a touch on the board while X or Y is being typed only saves it.

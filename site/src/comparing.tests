@@ -77,7 +77,7 @@ test "an arrangement that would put a part on top of a pinned one is ranked with
   expect tab.texts(css(".problem")) == ["R1 overlaps R2"]
 }
 
-test "a part that's added later has the same place in the arrangements that were kept before" {
+test "a part that's added later has the same place in an earlier arrangement, if that's free there" {
   tab = open_crossed()
   tab.click("Keep this one")
   tab.click("Add part")

@@ -68,8 +68,7 @@ pub fn design_from(sketch: Sketch) -> Design {
       is_pinned: it.is_pinned,
     }
 
-    design.add_part(part, it.kept_pose)
-    design.poses[design.parts.size - 1] = it.pose
+    design.add_part(part, it.pose, [it.kept_pose])
   }
 
   count = design.parts.size

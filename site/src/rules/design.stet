@@ -46,15 +46,18 @@ pub fn Design.place(edit self, part: Size, pose: Pose) {
   if not @parts[part].is_pinned { @poses[part] = pose }
 }
 
-// The name has to be new. Arrangements that were kept earlier get the part at the same pose.
-pub fn Design.add_part(edit self, part: Part, pose: Pose) {
+// The name has to be new. The part needs a pose in each arrangement that was kept earlier, too.
+pub fn Design.add_part(edit self, part: Part, pose: Pose, kept_poses: [Pose] = []) {
+  require kept_poses.size == @kept.size
   claim @parts == old @parts + [part] and @poses == old @poses + [pose]
   claim @board == old @board and @close_pairs == old @close_pairs
   claim @kept.size == old @kept.size and every k, was in old @kept {
-    @kept[k].name == was.name and @kept[k].poses == was.poses + [pose]
+    @kept[k].name == was.name and @kept[k].poses == was.poses + [kept_poses[k]]
   }
 
-  kept = @kept.map(it => Arrangement { name: it.name, poses: it.poses + [pose] })
+  kept = List.filled_by(@kept.size, k => {
+    Arrangement { name: @kept[k].name, poses: @kept[k].poses + [kept_poses[k]] }
+  })
 
   // allow(slow-guard): This runs once for each edit.
   self = Design { ..self, parts: @parts + [part], poses: @poses + [pose], kept }

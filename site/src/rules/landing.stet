@@ -6,42 +6,74 @@ import ./outline { are_apart, is_clear_of, is_on_board, outline_of }
 import ./part { Part }
 import ./pose { Pose }
 import ./problems { area_of }
+import ./ranking { with_pinned_parts_in_place }
 
 const fine_spacing = 50
 
-// The part would cause no overlap, overhang or blocked screw there.
-spec fn is_free_spot(design: Design, part: Part, pose: Pose) -> Bool {
+// The part would cause no overlap, overhang or blocked screw at `pose`, if the others were arranged
+// so. Those that are pinned count where they are now.
+spec fn is_free_spot(design: Design, arranged: [Pose], part: Part, pose: Pose) -> Bool {
   outline = outline_of(part, pose)
   is_on_board(outline, design.board)
     and (every screw in design.board.screws { is_clear_of(outline, screw) })
     and every i, other in design.parts {
-      design.poses[i].side != pose.side or are_apart(outline, outline_of(other, design.poses[i]))
+      at = if other.is_pinned { design.poses[i] } else { arranged[i] }
+      at.side != pose.side or are_apart(outline, outline_of(other, at))
     }
 }
 
-// It's unturned and on top. It's free, unless it's the middle and no center on the 0.5 mm grid is.
-spec fn is_good_landing(design: Design, part: Part, pose: Pose) -> Bool {
-  pose.turn == :upright
-    and pose.side == :top
-    and (is_free_spot(design, part, pose)
-      or (pose.x == design.board.width / 2
-        and pose.y == design.board.height / 2
-        and every spot: Pose {
-          if spot.x % 50 == 0 and spot.y % 50 == 0 and spot.turn == :upright and spot.side == :top {
-            not is_free_spot(design, part, spot)
-          }
-        }))
+spec fn is_unturned_on_top(pose: Pose) -> Bool { pose.turn == :upright and pose.side == :top }
+
+spec fn is_on_fine_grid(spot: Pose) -> Bool {
+  is_unturned_on_top(spot) and spot.x % 50 == 0 and spot.y % 50 == 0
+}
+
+// It's free, unless it's the middle and no center on the 0.5 mm grid is.
+spec fn is_good_landing(design: Design, arranged: [Pose], part: Part, pose: Pose) -> Bool {
+  is_middle = pose.x == design.board.width / 2 and pose.y == design.board.height / 2
+  is_full = every spot: Pose {
+    if is_on_fine_grid(spot) { not is_free_spot(design, arranged, part, spot) }
+  }
+
+  is_unturned_on_top(pose)
+    and (is_free_spot(design, arranged, part, pose) or (is_middle and is_full))
+}
+
+// Finds the part a place on the board, and one in each kept arrangement. Its name has to be new.
+pub fn add_new_part(edit design: Design, part: Part) {
+  spec before = old design
+  spec last = before.parts.size
+  claim design.parts == before.parts + [part] and design.poses[..last] == before.poses
+  claim design.board == before.board and design.close_pairs == before.close_pairs
+  claim is_good_landing(before, before.poses, part, design.poses[last])
+  claim design.kept.size == before.kept.size and every k, was in before.kept {
+    (on_board, there) = (design.poses[last], design.kept[k].poses[last])
+    design.kept[k].name == was.name
+      and design.kept[k].poses[..last] == was.poses
+      and is_good_landing(before, was.poses, part, there)
+      and if is_free_spot(before, was.poses, part, on_board) { there == on_board }
+  }
+
+  pose = free_pose(design, design.poses, part)
+  kept_poses = design.kept.map(kept => {
+    is_free = is_clear_of_all(areas_on_top(design, kept.poses), design.board, part.area(pose))
+    if is_free { pose } else { free_pose(design, kept.poses, part) }
+  })
+
+  design.add_part(part, pose, kept_poses)
 }
 
 // A free spot near the middle of the board, or the middle itself if there's none. A part on the
 // bottom isn't in the way, but the new one is easier to see if it keeps off those too.
-pub fn free_pose(design: Design, part: Part) -> Pose {
-  claim is_good_landing(design, part, result)
+fn free_pose(design: Design, arranged: [Pose], part: Part) -> Pose {
+  require arranged.size == design.parts.size
+  claim is_good_landing(design, arranged, part, result)
 
   board = design.board
-  all = List.filled_by(design.parts.size, i => area_of(design, design.poses, i))
+  poses = with_pinned_parts_in_place(design, arranged)
+  all = List.filled_by(poses.size, i => area_of(design, poses, i))
   if spot_clear_of(all, board, part) is some(spot) { return spot }
-  on_top = areas_on_top(design)
+  on_top = areas_on_top(design, arranged)
   middle = middle_of(board)
   if on_top.size == all.size or is_clear_of_all(on_top, board, part.area(middle)) { return middle }
   spot_clear_of(on_top, board, part) else middle
@@ -49,10 +81,11 @@ pub fn free_pose(design: Design, part: Part) -> Pose {
 
 fn middle_of(board: Board) -> Pose { Pose { x: board.width / 2, y: board.height / 2 } }
 
-fn areas_on_top(design: Design) -> List<Area> {
+fn areas_on_top(design: Design, arranged: [Pose]) -> List<Area> {
+  poses = with_pinned_parts_in_place(design, arranged)
   var areas = List<Area>()
-  for i, pose in design.poses {
-    if pose.side == :top { areas.push(area_of(design, design.poses, i)) }
+  for i, pose in poses {
+    if pose.side == :top { areas.push(area_of(design, poses, i)) }
   }
 
   areas

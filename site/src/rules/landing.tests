@@ -79,7 +79,7 @@ test "a new part lands where trying every spot would put it" (seed: u32) {
   var rng = random.new(seed)
   design = crowded_strip(edit rng)
   part = odd_part("U1", edit rng)
-  expect free_pose(design, part) == plain_landing(design, part)
+  expect free_pose(design, design.poses, part) == plain_landing(design, part)
 }
 
 // Some of its parts were pinned after two quite different arrangements were kept.

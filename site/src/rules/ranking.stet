@@ -52,7 +52,7 @@ pub fn rank_kept(design: Design) -> List<Standing> {
   standings.sorted_by(it => (it.problem_count, it.effort.total()))
 }
 
-fn with_pinned_parts_in_place(design: Design, poses: [Pose]) -> List<Pose> {
+pub fn with_pinned_parts_in_place(design: Design, poses: [Pose]) -> List<Pose> {
   List.filled_by(poses.size, i => if design.parts[i].is_pinned {
     design.poses[i]
   } else {

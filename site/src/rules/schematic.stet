@@ -2,7 +2,7 @@
 import unicode
 import ./design { Arrangement, ClosePair, Design }
 import ./groups { groups_of }
-import ./landing { free_pose }
+import ./landing { add_new_part }
 import ./names { Names }
 import ./part { Part }
 import ./pose { Pose }
@@ -61,14 +61,11 @@ pub fn with_schematic(take design: Design, listed: Schematic) -> Design {
     Part { ..listed.parts[i], is_pinned: origins[i] is some(was) and design.parts[was].is_pinned }
   })
 
-  poses = placed(design, parts, origins)
-  kept = design.kept.map(it => Arrangement {
-    name: it.name,
-    poses: List.filled_by(origins.size, i => if origins[i] is some(was) {
-      it.poses[was]
-    } else {
-      poses[i]
-    }),
+  landed = with_new_parts_last(design, parts, origins)
+  poses = in_listed_order(origins, design.poses, landed.poses)
+  kept = List.filled_by(design.kept.size, k => Arrangement {
+    name: design.kept[k].name,
+    poses: in_listed_order(origins, design.kept[k].poses, landed.kept[k].poses),
   })
 
   // allow(slow-guard): This runs once for each edit.
@@ -76,21 +73,33 @@ pub fn with_schematic(take design: Design, listed: Schematic) -> Design {
 }
 
 // A new part keeps clear of all those that stay, at their new sizes, and of the new ones before it.
-fn placed(design: Design, parts: [Part], origins: [Size?]) -> List<Pose> {
-  claim result.size == origins.size and every i, origin in origins {
-    if origin is some(was) { result[i] == design.poses.get(was) }
+fn with_new_parts_last(design: Design, parts: [Part], origins: [Size?]) -> Design {
+  kept = design.kept.map(it => Arrangement { name: it.name, poses: [] })
+  var so_far = Design { board: design.board, kept }
+  for i, origin in origins {
+    was = origin else continue
+    so_far.add_part(parts[i], design.poses[was], design.kept.map(it => it.poses[was]))
   }
 
-  var so_far = Design { board: design.board }
   for i, origin in origins {
-    if origin is some(was) { so_far.add_part(parts[i], design.poses[was]) }
+    if origin is none { add_new_part(edit so_far, parts[i]) }
+  }
+
+  so_far
+}
+
+// A part that stays has its pose from `before`, and the new ones have theirs from the end of
+// `landed`.
+fn in_listed_order(origins: [Size?], before: [Pose], landed: [Pose]) -> List<Pose> {
+  claim result.size == origins.size and every i, origin in origins {
+    if origin is some(was) { result[i] == before.get(was) }
   }
 
   var poses = List<Pose>()
-  for i, origin in origins {
-    pose = if origin is some(was) { design.poses[was] } else { free_pose(so_far, parts[i]) }
-    if origin is none { so_far.add_part(parts[i], pose) }
-    poses.push(pose)
+  var next_new = origins.count(origin => origin is not none)
+  for origin in origins {
+    poses.push(if origin is some(was) { before[was] } else { landed[next_new] })
+    if origin is none { next_new += 1 }
   }
 
   poses

@@ -27,7 +27,7 @@ test "new parts land where Add part would put them, once the others are removed 
   by_hand.parts[13].height = 2000
   added = ["X1", "X2", "X3"].map(name => two_pin_part(name, none, none))
   applied = with_schematic(design, Schematic { parts: added + by_hand.parts, close_pairs: [] })
-  for part in added { by_hand.add_part(part, free_pose(by_hand, part)) }
+  for part in added { add_new_part(edit by_hand, part) }
   expect applied.poses == by_hand.poses[14..] + by_hand.poses[..14]
   expect applied.kept[0].poses == applied.poses
 }

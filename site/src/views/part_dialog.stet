@@ -1,5 +1,5 @@
 // The form that adds a part or changes one, with a picture that follows what's typed.
-import ../rules/landing { free_pose }
+import ../rules/landing { add_new_part }
 import ../rules/millimeters { Millimeters }
 import ../rules/part { Kind, Part, Pin, PinLayout }
 import ../rules/part_entry {
@@ -61,7 +61,7 @@ pub view PartDialog(index: Size?) {
     project.change(design => match index {
       // allow(slow-guard): This runs once for each edit.
       some(existing) => design.parts[existing] = part
-      none => design.add_part(part, free_pose(design, part))
+      none => add_new_part(edit design, part)
     })
 
     hand.select(part.name)
