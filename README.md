@@ -109,7 +109,8 @@ and that a click, a key or a drag calls the right function and does nothing more
 | Kept arrangements are ranked, and can be gone back to. | Each is listed once, in order of problems and then effort. Pinned parts stay where they are now, and the rest go where they were. Keeping one, or reading a design, never leaves two of one name. | The figures that they're ranked by, and Forget. |
 | An edit leaves the rest alone. | Adding or removing a part keeps the board, and the others' pins, poses and pairs, in the kept arrangements too. Changing a group changes nothing about the parts but the groups of its old and new members. Setting a pair's limit keeps the other pairs. | The forms. |
 | Retyping a part's pins never changes a pad's group, or drops a connected pad, unless the form said so first. | Given the pins before and after, the warning names each group that a pad leaves or joins, and none if no pad's group changes. While the number of pins stays the same, one whose name is unchanged at its place is left as it was. | How the other pins are matched, against a plain model. Whether a group that loses a pad is said to move or to go, and that the form shows the warning for the pins that it saves. |
-| Applying a list never moves a part that stays. | Given the parts and pairs that were read, the design gets just those, in that order, and keeps its board and its arrangements' names. A part with an old part's name, exactly or in another case that matches no other, keeps its pose, its pinning and its place in each kept arrangement. | Reading the parts and pairs, where new parts land, and what the page says would change. |
+| A new part moves no other part. Where the grid has a free spot for it, it causes no overlap, overhang or blocked screw, on the board or in any kept arrangement. | Adding one part moves no other. On the board, and in each arrangement with pinned parts where they are now, it lands unturned and on top, on a free spot. The only exception is the middle, when no center on the 0.5 mm grid is free. An arrangement gets the board's spot if that's free there. | Which free spot it gets, and that a list's new parts are added like that one by one, both against a plain model. |
+| Applying a list never moves a part that stays. | Given the parts and pairs that were read, the design gets just those, in that order, and keeps its board and its arrangements' names. A part with an old part's name, exactly or in another case that matches no other, keeps its pose, its pinning and its place in each kept arrangement. | Reading the parts and pairs, and what the page says would change. |
 | After Apply, two pins connect exactly when the list puts them in one group. | Given the pins that the group lines mention, a clash is found just when one is put in two groups. If there's none, each pin ends up in the group that mentions it, and the rest in none. | Which pins and group a line's text means, against a plain model, and that a clash or any other mistake stops Apply. |
 | Applying the list as the page wrote it changes nothing. | Applying a design's own parts and pairs gives the same design. | That the written list is read back as those, on generated designs with awkward names. |
 | A design that's opened is the one that was saved. | Only the last step: once a file has been read as a design, tidying away its repeats changes neither the board, the parts nor their places, in the kept arrangements too. | Writing the file and reading it back, and its close pairs and arrangements' names. |
@@ -147,7 +148,8 @@ Its sizes have to be in range, its lists have to agree, and no two parts may hav
   the 0.5 mm grid. It keeps off the parts on the bottom too if it can. If it can't, it tries the middle and
   the two grids without them. If nothing is free, it goes to the middle.
 - In each kept arrangement, a new part takes the spot that it gets on the board, if that's free there. Otherwise it
-  lands as it would after going back to that arrangement, with pinned parts where they are now.
+  lands as it would after going back to that arrangement, with pinned parts where they are now. If one of
+  those is later moved or unpinned, the arrangement can have them overlap.
 - A drag keeps a single part on the board, but a position that's typed may overhang the edge, and a click or
   a nudge doesn't pull it back in.
 - On a touch screen, a touch on the board while X or Y is being typed only saves it.

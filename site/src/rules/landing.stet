@@ -1,8 +1,8 @@
 // Where a new part lands.
-import ./board { Board }
+import ./board { Board, Screw }
 import ./design { Design }
 import ./geometry { Area, Length, squared_distance }
-import ./outline { are_apart, is_clear_of, is_on_board, outline_of }
+import ./outline { Outline, are_apart, is_clear_of, is_on_board, outline_of }
 import ./part { Part }
 import ./pose { Pose }
 import ./problems { area_of }
@@ -56,7 +56,7 @@ pub fn add_new_part(edit design: Design, part: Part) {
 
   pose = free_pose(design, design.poses, part)
   kept_poses = design.kept.map(kept => {
-    is_free = is_clear_of_all(areas_on_top(design, kept.poses), design.board, part.area(pose))
+    is_free = is_clear_of_all(areas_on_top(design, kept.poses), design.board, part, pose)
     if is_free { pose } else { free_pose(design, kept.poses, part) }
   })
 
@@ -75,23 +75,72 @@ fn free_pose(design: Design, arranged: [Pose], part: Part) -> Pose {
   if spot_clear_of(all, board, part) is some(spot) { return spot }
   on_top = areas_on_top(design, arranged)
   middle = middle_of(board)
-  if on_top.size == all.size or is_clear_of_all(on_top, board, part.area(middle)) { return middle }
+  if on_top == all or is_clear_of_all(on_top, board, part, middle) { return middle }
   spot_clear_of(on_top, board, part) else middle
 }
 
 fn middle_of(board: Board) -> Pose { Pose { x: board.width / 2, y: board.height / 2 } }
 
+spec fn outline_round(area: Area) -> Outline {
+  (x, y) = (2 * area.center.x, 2 * area.center.y)
+  Outline {
+    left: x - area.width,
+    right: x + area.width,
+    bottom: y - area.height,
+    top: y + area.height,
+  }
+}
+
+spec fn fits(taken: [Area], board: Board, part: Part, spot: Pose) -> Bool {
+  outline = outline_of(part, spot)
+  is_unturned_on_top(spot)
+    and is_on_board(outline, board)
+    and (every screw in board.screws { is_clear_of(outline, screw) })
+    and every area in taken { are_apart(outline, outline_round(area)) }
+}
+
+spec fn has_room(taken: [Area], board: Board, part: Part) -> Bool {
+  any spot: Pose { is_on_fine_grid(spot) and fits(taken, board, part, spot) }
+}
+
 fn areas_on_top(design: Design, arranged: [Pose]) -> List<Area> {
+  require arranged.size == design.parts.size
+  claim every part: Part {
+    every pose: Pose {
+      if is_unturned_on_top(pose) {
+        fits(result, design.board, part, pose) == is_free_spot(design, arranged, part, pose)
+      }
+    }
+  }
+
   poses = with_pinned_parts_in_place(design, arranged)
   var areas = List<Area>()
   for i, pose in poses {
+    invariant every done in 0..i {
+      if poses[done].side == :top {
+        any area in areas {
+          outline_round(area) == outline_of(design.parts[done], poses[done])
+        }
+      }
+    }
+
+    invariant every area in areas {
+      any done in 0..i {
+        poses[done].side == :top
+          and outline_round(area) == outline_of(design.parts[done], poses[done])
+      }
+    }
+
     if pose.side == :top { areas.push(area_of(design, poses, i)) }
   }
 
   areas
 }
 
-fn is_clear_of_all(taken: [Area], board: Board, area: Area) -> Bool {
+fn is_clear_of_all(taken: [Area], board: Board, part: Part, pose: Pose) -> Bool {
+  claim if is_unturned_on_top(pose) { result == fits(taken, board, part, pose) }
+
+  area = part.area(pose)
   board.holds(area)
     and not board.screws.any(screw => screw.is_blocked_by(area))
     and not taken.any(other => area.overlaps(other))
@@ -99,16 +148,33 @@ fn is_clear_of_all(taken: [Area], board: Board, area: Area) -> Bool {
 
 // A coarse grid is quick, and nearly always has a spot.
 fn spot_clear_of(taken: [Area], board: Board, part: Part) -> Pose? {
+  claim if result is some(spot) {
+    fits(taken, board, part, spot)
+  } else {
+    not has_room(taken, board, part)
+  }
+
   coarse_spacing = (max(board.width, board.height) / 60).round_up(fine_spacing)
   if nearest_on_grid(taken, board, part, coarse_spacing) is some(spot) { return spot }
-  if is_clear_of_all(taken, board, part.area(middle_of(board))) { return middle_of(board) }
+  if is_clear_of_all(taken, board, part, middle_of(board)) { return middle_of(board) }
   nearest_on_grid(taken, board, part, fine_spacing)
 }
 
 fn nearest_on_grid(taken: [Area], board: Board, part: Part, spacing: Int) -> Pose? {
+  claim if result is some(spot) { fits(taken, board, part, spot) }
+  claim if result is none and spacing == fine_spacing { not has_room(taken, board, part) }
+
   var free = List<Pose>()
   var x = ((part.width + 1) / 2).round_up(spacing)
   while 2 * x + part.width <= 2 * board.width {
+    invariant part.width <= 2 * x
+    invariant every spot in free { fits(taken, board, part, spot) }
+    invariant if free.is_empty() and spacing == fine_spacing {
+      x % 50 == 0 and every spot: Pose {
+        if is_on_fine_grid(spot) and spot.x < x { not fits(taken, board, part, spot) }
+      }
+    }
+
     free.append(free_in_column(taken, board, part, x, spacing))
     x += spacing
   }
@@ -119,16 +185,35 @@ fn nearest_on_grid(taken: [Area], board: Board, part: Part, spacing: Int) -> Pos
 
 // The fine grid can have a million centers, so this leaps over whatever is in the way.
 fn free_in_column(taken: [Area], board: Board, part: Part, x: Length, spacing: Int) -> List<Pose> {
+  require part.width <= 2 * x <= 2 * board.width - part.width
+  claim every spot in result { fits(taken, board, part, spot) }
+  claim if result.is_empty() and spacing == fine_spacing {
+    every spot: Pose {
+      if is_on_fine_grid(spot) and spot.x == x { not fits(taken, board, part, spot) }
+    }
+  }
+
   near = taken.filter(other => 2 * (x - other.center.x).abs() < part.width + other.width)
   var free = List<Pose>()
   var y = ((part.height + 1) / 2).round_up(spacing)
   while 2 * y + part.height <= 2 * board.height {
+    invariant part.height <= 2 * y
+    invariant every spot in free { fits(taken, board, part, spot) }
+    invariant if free.is_empty() and spacing == fine_spacing {
+      every spot: Pose {
+        if is_on_fine_grid(spot) and spot.x == x and spot.y < y {
+          not fits(taken, board, part, spot)
+        }
+      }
+    }
+
     area = part.area(Pose { x, y })
     var next = y + 1
     if near.first_where(other => area.overlaps(other)) is some(other) {
       next = other.center.y + (other.height + part.height + 1) / 2
     } else if board.screws.first_where(screw => screw.is_blocked_by(area)) is some(screw) {
       next = max(next, screw.y + part.height / 2)
+      proof screw_stays_in_the_way(part, Pose { x, y }, screw)
     } else {
       free.push(Pose { x, y })
     }
@@ -137,4 +222,16 @@ fn free_in_column(taken: [Area], board: Board, part: Part, x: Length, spacing: I
   }
 
   free
+}
+
+// A part that goes up comes no further from a screw until its bottom edge has passed that.
+proof fn screw_stays_in_the_way(part: Part, from: Pose, screw: Screw) {
+  require is_unturned_on_top(from) and not is_clear_of(outline_of(part, from), screw)
+  claim every spot: Pose {
+    if is_unturned_on_top(spot)
+        and spot.x == from.x
+        and from.y <= spot.y <= screw.y + part.height / 2 {
+      not is_clear_of(outline_of(part, spot), screw)
+    }
+  }
 }

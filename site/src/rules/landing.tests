@@ -127,3 +127,34 @@ test "a list's new parts land one by one, on the board and in each arrangement, 
   for name in ["U1", "U2"] { expected = add_plainly(expected, odd_part(name, edit rng)) }
   expect with_schematic(design, Schematic { parts: expected.parts, close_pairs: [] }) == expected
 }
+
+test "a part on the bottom isn't in the way, on the board or in an arrangement" {
+  // The holder covers the whole bottom. R1 is in the middle now, and was out of the way before.
+  holder = Part { ..two_pin_part("B1", none, none), width: 2000, height: 1000 }
+  (under, middle) = (Pose { x: 1000, y: 500, side: :bottom }, Pose { x: 1000, y: 500 })
+  var design = Design {
+    board: Board { name: "Badge", width: 2000, height: 1000 },
+    parts: [holder, two_pin_part("R1", none, none)],
+    poses: [under, middle],
+    kept: [Arrangement { name: "Try 1", poses: [under, Pose { x: 200, y: 100 }] }],
+  }
+
+  add_new_part(edit design, two_pin_part("R2", none, none))
+  expect design.poses[2] == Pose { x: 1000, y: 300 } and design.kept[0].poses[2] == design.poses[2]
+}
+
+test "a pocket that only just holds the part is found on the largest board" {
+  // Large parts cover all of it, but for a slot 4 mm wide at the left.
+  var design = Design { board: Board { name: "Large", width: 50_000, height: 50_000 } }
+  for x in [10_400, 25_000, 40_000] {
+    for y in [10_000, 25_000, 40_000] {
+      slab = Part { ..two_pin_part("U{x}-{y}", none, none), width: 20_000, height: 20_000 }
+      design.add_part(slab, Pose { x, y })
+    }
+  }
+
+  part = two_pin_part("R1", none, none)
+  expect free_pose(design, design.poses, part) == Pose { x: 200, y: 25_000 }
+  expect free_pose(design, design.poses, Part { ..part, width: 401 })
+    == Pose { x: 25_000, y: 25_000 }
+}

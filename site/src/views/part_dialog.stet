@@ -38,10 +38,7 @@ pub view PartDialog(index: Size?) {
   live taken = project.parts.map(part => part.name).filter(other => other != @original.name)
   live usual_name = unused_name(@kind.prefix, @taken)
   live pins: List<Pin> = read_pins(@typed_pins, @original.pins) catch _ { [] }
-  live rewiring = rewiring_between(
-    @original.pins,
-    read_pins(@typed_pins, @original.pins),
-  ) catch _ {
+  live rewiring = rewiring_between(@original.pins, read_pins(@typed_pins, @original.pins)) catch _ {
     Rewiring {}
   }
 
@@ -113,6 +110,7 @@ pub view PartDialog(index: Size?) {
 
 view RewiringWarning(rewiring: Rewiring) {
   (moved, lost) = (rewiring.moved, rewiring.lost)
+
   if not moved.is_empty() {
     <p class="alert warning" role="status">
       "This moves {listed(moved.sorted())} to {if moved.size == 1 { "another pad" } else { "other pads" }}."
