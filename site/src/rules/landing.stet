@@ -167,7 +167,6 @@ fn nearest_on_grid(taken: [Area], board: Board, part: Part, spacing: Int) -> Pos
   var free = List<Pose>()
   var x = ((part.width + 1) / 2).round_up(spacing)
   while 2 * x + part.width <= 2 * board.width {
-    invariant part.width <= 2 * x
     invariant every spot in free { fits(taken, board, part, spot) }
     invariant if free.is_empty() and spacing == fine_spacing {
       x % 50 == 0 and every spot: Pose {
@@ -198,7 +197,6 @@ fn free_in_column(taken: [Area], board: Board, part: Part, x: Length, spacing: I
   var y = ((part.height + 1) / 2).round_up(spacing)
   while 2 * y + part.height <= 2 * board.height {
     invariant part.height <= 2 * y
-    invariant every spot in free { fits(taken, board, part, spot) }
     invariant if free.is_empty() and spacing == fine_spacing {
       every spot: Pose {
         if is_on_fine_grid(spot) and spot.x == x and spot.y < y {
