@@ -4,7 +4,8 @@ A page for arranging the parts of a small circuit board before any copper is dra
 connected pins is joined by its shortest tree of straight threads, which redraw as you drag, and the
 board glows where they crowd. It has no server, and saves your work in the browser.
 
-It's written in Stet, whose pages are experimental. It has only been tried in Chromium, and on no real phone.
+It's written in Stet, whose pages are experimental. It has only been tried in Chromium, and on no real
+phone.
 
     stet run --watch    # serves the page
     stet prove          # proves the claims
@@ -42,9 +43,9 @@ off when the page opens, and is neither saved nor a step for Undo.
 - Each is one step for Undo, and Escape cancels a drag for all of them. Flip takes one part alone.
 - A drag keeps the parts that it began with, so B in the middle of one counts from the next move.
 
-**A pinned part still never moves,** so it's nobody's partner, and has none of its own. The links stop at it, as
-a cluster's do, since bringing a part from beyond it would only pull that away from the pinned one. With
-the example's U1 pinned, Y1 moves without C2.
+**A pinned part still never moves,** so it's nobody's partner, and has none of its own. The links stop
+at it, as a cluster's do, since bringing a part from beyond it would only pull that away from the pinned
+one. With the example's U1 pinned, Y1 moves without C2.
 
 ## The circuit as a list
 
@@ -120,9 +121,10 @@ How well the search does isn't proved. Each suggestion is checked when it's made
 and what's proved is that this check allows exactly the safe changes. The claims judge that by the
 outlines in rules/outline.stet, which share no code with the check.
 
-The figures, the shading, the colors, undo, saving, where a part that's moved alone ends up, where notices
-lie, fitting a phone and interrupting Untangle are only tested. The shading is compared with a slow walk along each thread,
-on boards of any size. REVIEWS.md has the bugs that are known.
+The figures, the shading, the colors, undo, saving, where a part that's moved alone ends up, where
+notices lie, fitting a phone and interrupting Untangle are only tested. The shading is compared with a
+slow walk along each thread, on boards of any size. Of the bugs in REVIEWS.md, one is still there: the
+two notices, named below, that can cover a form's buttons.
 
 A design that's read from a file or from storage is checked as the page runs, and so is each edit.
 Its sizes have to be in range, its lists have to agree, and no two parts may have the same name.
@@ -143,13 +145,13 @@ Its sizes have to be in range, its lists have to agree, and no two parts may hav
   second GND taking the second GND's group, and then by place. If the number changes, all go by name alone.
 - Before Save, the form names each group whose connection would move to another pad, or would go. Pads
   count by their order, so two pins of one group can change places without a warning.
-- A new part lands unturned and on top, at the free center nearest the middle on a coarse grid, whose step is
-  a sixtieth of the longer side, rounded up to 0.5 mm. Failing that it tries the middle, and then every center on
-  the 0.5 mm grid. It keeps off the parts on the bottom too if it can. If it can't, it tries the middle and
-  the two grids without them. If nothing is free, it goes to the middle.
-- In each kept arrangement, a new part takes the spot that it gets on the board, if that's free there. Otherwise it
-  lands as it would after going back to that arrangement, with pinned parts where they are now. If one of
-  those is later moved or unpinned, the arrangement can have them overlap.
+- A new part lands unturned and on top, at the free center nearest the middle on a coarse grid, whose
+  step is a sixtieth of the longer side, rounded up to 0.5 mm. Failing that it tries the middle, and
+  then every center on the 0.5 mm grid. It keeps off the parts on the bottom too if it can. If it can't,
+  it tries the middle and the two grids without them. If nothing is free, it goes to the middle.
+- In each kept arrangement, a new part takes the spot that it gets on the board, if that's free there.
+  Otherwise it lands as it would after going back to that arrangement, with pinned parts where they are
+  now. If one of those is later moved or unpinned, the arrangement can have them overlap.
 - A drag keeps a single part on the board, but a position that's typed may overhang the edge, and a click or
   a nudge doesn't pull it back in.
 - On a touch screen, a touch on the board while X or Y is being typed only saves it.
@@ -184,8 +186,9 @@ Its sizes have to be in range, its lists have to agree, and no two parts may hav
   One that slept through another's save catches up when it's shown. If it's edited before that, the
   edit is turned down, with a warning. A form closes if another tab changes the parts, their
   connections or the pairs.
-- The page and its forms fit a screen of 320 pixels or more, and a form that's too tall scrolls. On a narrow
-  screen the figures take two rows, and the export shows a card for each part. The list's text scrolls sideways.
+- The page and its forms fit a screen of 320 pixels or more, and a form that's too tall scrolls. On a
+  narrow screen the figures take two rows, and the export shows a card for each part. The list's text
+  scrolls sideways.
 - While a form or another dialog is open, the page's own notices show at the top of the window, clear of
   its buttons. They go after 5 seconds.
 - Two notices come from Stet itself, and stay at the bottom of the window until they're dismissed. They can
@@ -212,4 +215,5 @@ rules/proofs/ has the proof that the tree is the shortest.
 Of Stet's ready-made parts it uses zoomable, data_table, undo, uploads, icons, dialog, toasts, tabs,
 menus, tooltips, shortcuts, MultiSelect and code_view's CodeField. It leaves out extra/panes, since the
 side panels have to drop below the board on a narrow screen, where panes would scroll sideways. It
-leaves out extra/diff_view too, since a list's changes are told by part and group, and not by line.
+leaves out extra/diff_view too, since a list's changes are told by part and group, and not by line. The
+question before Replace is a dialog of its own, since dialog.confirm has no place for a third button.
