@@ -1,6 +1,6 @@
 // Where new parts land.
-import test_tabs { BrowserTab, becomes_true, css, open_tab, wait }
-import ./page_helpers { open_with, stored_design }
+import test_tabs { BrowserTab, css, open_tab, wait }
+import ./page_helpers { add_to_list, open_with, stored_design, untangle }
 import ./rules/board { Board, BoardSize }
 import ./rules/design { Design }
 import ./rules/examples
@@ -12,14 +12,6 @@ fn open_empty(width: BoardSize, height: BoardSize) -> BrowserTab {
   var design = examples.empty_board()
   design.board.resize(width, height)
   open_with(design)
-}
-
-fn add_to_list(tab: BrowserTab, line: Str) {
-  tab.click("Edit as list")
-  text = "{tab.value("List")}\n{line}"
-  tab.type("List", "")
-  tab.paste("List", text)
-  tab.click("Apply")
 }
 
 fn squares(count: Int, kind: Str, size: Int) -> Text {
@@ -59,8 +51,8 @@ test "case 6: new parts keep clear of the others in each kept arrangement" {
   tab = open_tab("/")
   tab.set_frame_rate(4)
   wait(1s)
-  for step in [css(".suggestion:first-child"), "Keep this one", "Untangle"] { tab.click(step) }
-  expect becomes_true(120s, () => tab.is_visible("Untangled. Undo takes it all back."))
+  for step in [css(".suggestion:first-child"), "Keep this one"] { tab.click(step) }
+  untangle(tab)
   for step in ["Keep this one", "Go back to Try 1"] { tab.click(step) }
   before = stored_design(tab)
 

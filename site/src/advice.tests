@@ -1,5 +1,7 @@
 import test_tabs { BrowserTab, css, open_tab, wait }
-import ./page_helpers { figures, open_crossed, open_with, point_at, stored_design, threads }
+import ./page_helpers {
+  effort, figures, hold, open_crossed, open_with, point_at, stored_design, threads, untangle,
+}
 import ./rules/design { Design }
 import ./rules/fixtures { crossed_design, stranded_row }
 import ./rules/pose { Pose }
@@ -97,8 +99,7 @@ test "a swap exchanges two parts' places, and says if they flip or turn too" {
 
 test "with Flips off, Untangle leaves every part on its side" {
   tab = open_with(arranged(Pose { x: 2800, y: 500, side: :bottom }, r2: Pose { x: 500, y: 900 }))
-  tab.click("Untangle")
-  wait(5s)
+  untangle(tab)
   expect stored_design(tab).poses.map(pose => pose.side.name) == ["top", "bottom", "top"]
 }
 
@@ -135,9 +136,7 @@ test "a cluster that turns says so" {
 
 test "a part dragged onto another or onto a screw is reported" {
   tab = open_crossed()
-  point_at(tab, 28.0, 5.0)
-  tab.pointer_down()
-  point_at(tab, 8.0, 9.0)
+  hold(tab, (28.0, 5.0), (8.0, 9.0))
   expect tab.texts(css(".problem")) == ["R1 overlaps R2"]
   expect tab.count(css(".blocked")) == 2
   point_at(tab, 33.0, 24.0)
@@ -147,15 +146,11 @@ test "a part dragged onto another or onto a screw is reported" {
 test "untangling the example mends its problems and halves its effort" {
   set_time_limit(120s)
   tab = open_tab("/")
-  tab.set_frame_rate(4)
   wait(1s)
   expect tab.texts(css(".problem")) == ["C2 is 6.91 mm too far from U1"]
-  before = tab.texts(css(".figures dd"))[0].to_float() else panic("it's a number")
-  tab.click("Untangle")
-  wait(60s)
-  after = tab.texts(css(".figures dd"))[0].to_float() else panic("it's a number")
-  expect after < before / 2.0
-  expect tab.count(css(".problem")) == 0 and tab.is_disabled("Untangle")
+  before = effort(tab)
+  untangle(tab)
+  expect effort(tab) < before / 2.0 and tab.count(css(".problem")) == 0
 }
 
 test "untangling can be stopped, and is undone in one step" {

@@ -1,5 +1,5 @@
 import test_tabs { BrowserTab, css, wait }
-import ./page_helpers { figures, open_crossed, open_with, point_at, threads }
+import ./page_helpers { drag, enter, figures, hold, open_crossed, open_with, point_at, threads }
 import ./rules/fixtures { crossed_design }
 import ./rules/part { Pin }
 import ./rules/pose { Pose, Side, Turn }
@@ -40,9 +40,7 @@ test "a thread ends on the pad that's drawn, whichever way its part lies" {
 
 test "threads follow a part while it's dragged, and it stays on the board" {
   tab = open_crossed()
-  point_at(tab, 28.5, 5.0)
-  tab.pointer_down()
-  point_at(tab, 5.6, 14.1)
+  hold(tab, (28.5, 5.0), (5.6, 14.1))
   expect threads(tab) == ["350 500 650 900", "650 500 350 900", "350 900 350 1400"]
   point_at(tab, 41.5, 5.0)
   tab.pointer_up()
@@ -54,14 +52,11 @@ test "threads follow a part while it's dragged, and it stays on the board" {
 test "a part that's caught as it glides follows the pointer, but a mere click lets it go on" {
   tab = open_crossed()
   tab.click("Select R2")
-  tab.type("X", "12")
-  tab.press("enter")
+  enter(tab, "X", "12")
 
   // Undo sends it back to 28 mm, and it hasn't set off yet.
   tab.click("Undo")
-  point_at(tab, 12.0, 5.0)
-  tab.pointer_down()
-  point_at(tab, 12.1, 5.1)
+  hold(tab, (12.0, 5.0), (12.1, 5.1))
   expect (tab.value("X"), tab.value("Y")) == ("28.00", "5.00")
   point_at(tab, 15.0, 20.0)
   tab.pointer_up()
@@ -70,19 +65,13 @@ test "a part that's caught as it glides follows the pointer, but a mere click le
 
 test "a pinned connector can't be dragged" {
   tab = open_crossed()
-  point_at(tab, 5.0, 5.0)
-  tab.pointer_down()
-  point_at(tab, 20.0, 20.0)
-  tab.pointer_up()
+  drag(tab, (5.0, 5.0), (20.0, 20.0))
   expect figures(tab) == "35.0 | 30.0 mm | 1 | 0"
 }
 
 test "a screw can be dragged, and takes its clear area with it" {
   tab = open_crossed()
-  point_at(tab, 35.0, 25.0)
-  tab.pointer_down()
-  point_at(tab, 28.0, 8.0)
-  tab.pointer_up()
+  drag(tab, (35.0, 25.0), (28.0, 8.0))
   expect tab.attribute(css(".screw"), "transform") == "translate(2800 800)"
   expect tab.texts(css(".problem")) == ["R2 is in a screw's clear area"]
 }
@@ -101,9 +90,7 @@ test "turning and flipping carry the threads with their pins" {
 
 test "a drag with a turn in it is one step, and Escape cancels another" {
   tab = open_crossed()
-  point_at(tab, 28.0, 5.0)
-  tab.pointer_down()
-  point_at(tab, 18.0, 5.0)
+  hold(tab, (28.0, 5.0), (18.0, 5.0))
   for _ in 0..2 { tab.press("r") }
   tab.pointer_up()
   expect figures(tab) == "28.0 | 23.0 mm | 1 | 0"
@@ -125,10 +112,7 @@ test "a part follows the pointer when the board is zoomed" {
   tab.type("Y", "15")
   tab.click("Zoom in")
   wait(1s)
-  point_at(tab, 28.0, 15.0)
-  tab.pointer_down()
-  point_at(tab, 20.0, 12.0)
-  tab.pointer_up()
+  drag(tab, (28.0, 15.0), (20.0, 12.0))
   expect (tab.value("X"), tab.value("Y")) == ("20.00", "12.00")
 }
 
@@ -137,8 +121,7 @@ test "a position can be typed or nudged, unless it's off the board or the part i
   tab.focus("R2 on the board")
   tab.press("left")
   expect tab.value("X") == "27.50"
-  tab.type("X", "99")
-  tab.press("enter")
+  enter(tab, "X", "99")
   expect tab.is_visible("X must be from 0 to 40 mm.") and tab.value("X") == "27.50"
   tab.type("X", "10.2")
   tab.click("Pin")

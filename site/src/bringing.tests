@@ -1,7 +1,7 @@
 // While Bring partners is on, a part takes its close partners along. The cases are the ticket's.
 import random
 import test_tabs { BrowserTab, css, open_tab, wait }
-import ./page_helpers { open_with, point_at, stored_design, threads }
+import ./page_helpers { drag, enter, hold, open_with, point_at, stored_design, threads }
 import ./rules/design { Design }
 import ./rules/examples { weather_badge }
 import ./rules/fixtures { crossed_design, two_pin_part }
@@ -32,18 +32,6 @@ fn moved(tab: BrowserTab) -> List<Text> {
   }
 
   found
-}
-
-// Presses at one spot on the board and goes to another, without letting go.
-fn hold(tab: BrowserTab, from: (F64, F64), to: (F64, F64)) {
-  point_at(tab, from.0, from.1)
-  tab.pointer_down()
-  point_at(tab, to.0, to.1)
-}
-
-fn drag(tab: BrowserTab, from: (F64, F64), to: (F64, F64)) {
-  hold(tab, from, to)
-  tab.pointer_up()
 }
 
 // Where a part is drawn, in hundredths of a millimeter, as in "3100 2200".
@@ -138,11 +126,6 @@ test "case 1: a drag takes the partners and their threads along, as one step" {
   expect marked(tab).is_empty()
   drag(tab, (31.0, 22.0), (36.0, 25.0))
   expect moved(tab) == ["U1 36 25 180° top"]
-}
-
-fn enter(tab: BrowserTab, field: Str, text: Str) {
-  tab.type(field, text)
-  tab.press("enter")
 }
 
 test "case 2: a nudge or a typed position moves them all, from any of them, as one step" {

@@ -1,5 +1,5 @@
 import test_tabs { BrowserTab, css, open_tab, wait }
-import ./page_helpers { figures, open_with }
+import ./page_helpers { figures, open_with, untangle }
 import ./rules/design { Design }
 import ./rules/examples { empty_board }
 import ./rules/fixtures { two_pin_part }
@@ -19,13 +19,11 @@ fn listed_colors(tab: BrowserTab) -> List<Text> {
 test "no two of the example's groups have one color, and Untangle changes none" {
   set_time_limit(120s)
   tab = open_tab("/")
-  tab.set_frame_rate(4)
   tab.click("Connections")
   wait(1s)
   (colors, before) = (listed_colors(tab), figures(tab))
   expect colors.size == 15 and Set.of(colors).size == 15
-  tab.click("Untangle")
-  wait(60s)
+  untangle(tab)
   expect figures(tab) != before and listed_colors(tab) == colors
 }
 

@@ -1,5 +1,5 @@
-import test_tabs { BrowserTab, css }
-import ./page_helpers { figures, open_crossed, stored_design, threads }
+import test_tabs { css }
+import ./page_helpers { enter, figures, open_crossed, stored_design, threads }
 import ./rules/pose { Pose }
 
 with test_tabs
@@ -10,8 +10,7 @@ test "kept arrangements are ranked with problems last, and follow later edits" {
   expect tab.is_disabled("Keep this one")
   tab.click("Select R2")
   for x in ["18", "8"] {
-    tab.type("X", x)
-    tab.press("enter")
+    enter(tab, "X", x)
     tab.click("Keep this one")
   }
 
@@ -29,18 +28,14 @@ test "kept arrangements are ranked with problems last, and follow later edits" {
   expect threads(tab) == ["650 500 2650 500"]
 }
 
-fn set_x(tab: BrowserTab, part: Str, x: Str) {
-  tab.click("Select {part}")
-  tab.type("X", x)
-  tab.press("enter")
-}
-
 test "a part that's pinned later stays put, in an arrangement's rank and on going back to it" {
   // Try 1 has R1 facing the wrong way and R2 near, and Try 2 has R1 the right way and R2 far.
   tab = open_crossed()
-  set_x(tab, "R2", "12")
+  tab.click("Select R2")
+  enter(tab, "X", "12")
   tab.click("Keep this one")
-  set_x(tab, "R2", "28")
+  tab.click("Select R2")
+  enter(tab, "X", "28")
   tab.click("Select R1")
   for _ in 0..2 { tab.click("Turn left") }
   tab.click("Keep this one")
@@ -48,7 +43,8 @@ test "a part that's pinned later stays put, in an arrangement's rank and on goin
     == ["Try 1 Best Effort 19.0, 1 crossing", "Try 2 Effort 28.0, 0 crossings"]
 
   // With R2 in the same place in both, only R1 tells them apart.
-  set_x(tab, "R2", "18")
+  tab.click("Select R2")
+  enter(tab, "X", "18")
   tab.click("Pin")
   expect tab.texts(css(".kept .words"))
     == ["Try 2 Best Effort 18.0, 0 crossings", "Try 1 Effort 25.0, 1 crossing"]
@@ -66,9 +62,11 @@ test "a part that's pinned later stays put, in an arrangement's rank and on goin
 test "an arrangement that would put a part on top of a pinned one is ranked with that problem" {
   tab = open_crossed()
   tab.click("Keep this one")
-  set_x(tab, "R1", "15")
+  tab.click("Select R1")
+  enter(tab, "X", "15")
   tab.click("Keep this one")
-  set_x(tab, "R2", "5")
+  tab.click("Select R2")
+  enter(tab, "X", "5")
   tab.type("Y", "10")
   tab.click("Pin")
   expect tab.texts(css(".kept strong")) == ["Try 2", "Try 1"]
@@ -82,7 +80,8 @@ test "a part that's added later has the same place in an earlier arrangement, if
   tab.click("Keep this one")
   tab.click("Add part")
   tab.click("Save")
-  set_x(tab, "U1", "12")
+  tab.click("Select U1")
+  enter(tab, "X", "12")
   tab.click("Go back to Try 1")
   expect (tab.value("X"), tab.value("Y")) == ("20.00", "15.00")
   expect figures(tab) == "35.0 | 30.0 mm | 1 | 0"

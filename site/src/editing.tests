@@ -1,6 +1,7 @@
-import json
 import test_tabs { BrowserTab, css, wait }
-import ./page_helpers { figures, open_crossed, open_with, stored_design, threads }
+import ./page_helpers {
+  choose_pin, enter, figures, open_crossed, open_with, save_elsewhere, stored_design, threads,
+}
 import ./rules/examples
 import ./rules/fixtures { crossed_design }
 import ./rules/part { Pin }
@@ -39,8 +40,7 @@ test "another tab's save closes a form here, and can't be undone from here" {
   tab = open_crossed()
   tab.click("Remove R2")
   tab.click("Edit R1")
-  tab.store(:local, "design", json.encode(examples.empty_board()))
-  wait(1s)
+  save_elsewhere(tab, examples.empty_board())
   expect tab.count(css("dialog")) == 0 and tab.is_visible("0 parts") and tab.is_disabled("Undo")
 }
 
@@ -75,8 +75,7 @@ test "a new group needs two pins, and takes a pin out of its old group" {
   tab.click("Save")
   expect tab.is_visible("Choose at least two pins.")
   for (typed, option) in [("r2.2", "R2.2"), ("r2.1", "R2.1 (leaves B)")] {
-    tab.type(css("#members"), typed)
-    tab.click(css("[role=option]", text: option))
+    choose_pin(tab, typed, option)
   }
 
   tab.click("Save")
@@ -92,10 +91,7 @@ fn connect_spares_beside(group: Text) -> BrowserTab {
   design.parts[2].pins.push(Pin { name: "3" })
   tab = open_with(design)
   for step in ["Connections", "Connect pins"] { tab.click(step) }
-  for pin in ["R2.2", "R2.3"] {
-    tab.type(css("#members"), pin)
-    tab.click(css("[role=option]", text: pin))
-  }
+  for pin in ["R2.2", "R2.3"] { choose_pin(tab, pin, pin) }
 
   tab.click("Save")
   tab
@@ -146,13 +142,11 @@ test "a close pair is a problem until a suggestion brings it together" {
 test "a smaller board takes its screws with it, and reports the parts that it leaves behind" {
   tab = open_crossed()
   tab.click("Board")
-  tab.type("Width", "20")
-  tab.press("enter")
+  enter(tab, "Width", "20")
   expect tab.value("Screw 1 X") == "15.00"
   expect tab.texts(css(".problem")) == ["R2 is over the board's edge"]
   tab.click("Add screw")
-  tab.type("Screw 2 diameter", "12")
-  tab.press("enter")
+  enter(tab, "Screw 2 diameter", "12")
   expect tab.texts(css(".problem"))[0] == "R1 is in a screw's clear area"
   tab.click("Remove screw 2")
   expect tab.count(css(".problem")) == 1 and tab.count(css(".screw")) == 1

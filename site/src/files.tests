@@ -1,6 +1,6 @@
 import json
 import test_tabs { BrowserTab, css, open_tab, wait }
-import ./page_helpers { figures, open_crossed, open_with, stored_design }
+import ./page_helpers { figures, offer_file, open_crossed, open_with, stored_design }
 import ./rules/design { Arrangement, ClosePair, Design }
 import ./rules/fixtures { crossed_design, two_pin_part }
 import ./rules/part { Part }
@@ -86,13 +86,11 @@ test "the export fits with the widest of everything, and a long description wrap
 test "a design that's saved can be opened after starting over, and other files are refused" {
   tab = open_crossed()
   tab.click("Save design")
-  tab.add_file("mine.json", "application/json", tab.downloads()[0].body)
-  tab.add_file("other.json", "application/json", "[1]".bytes)
   for step in ["New", "Empty board", "Replace"] { tab.click(step) }
-  tab.drop_files(css(".stage"), ["other.json"])
+  offer_file(tab, "[1]".bytes)
   expect tab.is_visible("That file isn't a design that was saved here.")
     and tab.is_visible("0 parts")
-  tab.drop_files(css(".stage"), ["mine.json"])
+  offer_file(tab, tab.downloads()[0].body)
   tab.click("Replace")
   expect figures(tab) == "35.0 | 30.0 mm | 1 | 0"
 }
@@ -101,8 +99,7 @@ test "a design that's saved can be opened after starting over, and other files a
 fn open_from(is_file: Bool, design: Design) -> BrowserTab {
   if not is_file { return open_with(design) }
   tab = open_crossed()
-  tab.add_file("edited.json", "application/json", json.encode(design).bytes)
-  tab.drop_files(css(".stage"), ["edited.json"])
+  offer_file(tab, json.encode(design).bytes)
   tab.click("Replace")
   tab
 }

@@ -1,7 +1,6 @@
 // What a mouse can do or find out, the keyboard alone has to as well.
-import json
-import test_tabs { css, wait }
-import ./page_helpers { open_crossed, stored_design }
+import test_tabs { css }
+import ./page_helpers { open_crossed, save_elsewhere, stored_design }
 import ./rules/fixtures { crossed_design }
 import ./rules/groups { regrouped }
 import ./rules/pose { Pose }
@@ -65,8 +64,7 @@ test "however a group was lit, and however its row is left, the threads go back 
     :group_goes => {
       var theirs = crossed_design()
       theirs.set_parts(regrouped(theirs.parts, "B", "B", []))
-      tab.store(:local, "design", json.encode(theirs))
-      wait(1s)
+      save_elsewhere(tab, theirs)
     }
   }
 

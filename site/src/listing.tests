@@ -1,7 +1,9 @@
 // Editing the whole circuit as a list.
-import json
-import test_tabs { BrowserTab, becomes_true, css, open_tab, wait }
-import ./page_helpers { open_crossed, open_with, stored_design }
+import test_tabs { BrowserTab, css, open_tab, wait }
+import ./page_helpers {
+  choose_pin, open_crossed, open_with, paste_list, save_elsewhere, store_design, stored_design,
+  untangle,
+}
 import ./rules/board { Board }
 import ./rules/design { Design }
 import ./rules/examples
@@ -19,11 +21,6 @@ const timer = """
   group | gnd | r2.2
   close | U1 R1 | 20
   """
-
-fn paste_list(tab: BrowserTab, text: Str) {
-  tab.type("List", "")
-  tab.paste("List", text)
-}
 
 fn new_board_with(text: Str) -> BrowserTab {
   tab = open_with(examples.empty_board())
@@ -115,9 +112,7 @@ const third_capacitor = """
 test "case 4: a new version of the badge keeps the arrangement" {
   set_time_limit(180s)
   tab = open_with(examples.weather_badge())
-  tab.set_frame_rate(4)
-  tab.click("Untangle")
-  expect becomes_true(120s, () => tab.is_visible("Untangled. Undo takes it all back."))
+  untangle(tab)
   for step in ["Select R1", "Flip", "Keep this one", "Edit as list"] { tab.click(step) }
   before = stored_design(tab)
   var lines = tab.value("List").lines().map(line => "{line}")
@@ -182,10 +177,7 @@ fn add_by_form(tab: BrowserTab, name: Str, description: Str, pins: Str) {
 fn connect_by_form(tab: BrowserTab, name: Str, pins: [Str]) {
   tab.click("Connect pins")
   tab.type("Name", name)
-  for pin in pins {
-    tab.type(css("#members"), pin)
-    tab.click(css("[role=option]", text: pin))
-  }
+  for pin in pins { choose_pin(tab, pin, pin) }
 
   tab.click("Save")
 }
@@ -278,8 +270,7 @@ test "the list closes if another tab changes the circuit, and keeps that tab's m
   theirs.place(2, theirs.poses[2].flipped())
   is_circuit_changed = each(false, true)
   if is_circuit_changed { theirs.remove_part(1) }
-  tab.store(:local, "design", json.encode(theirs))
-  wait(1s)
+  save_elsewhere(tab, theirs)
   if not is_circuit_changed {
     tab.click("Apply")
     theirs.parts[0].kind = :chip
@@ -293,7 +284,7 @@ test "the search for suggestions waits while the list is open" {
   tab.click("Edit as list")
   var theirs = crossed_design()
   theirs.place(2, theirs.poses[2].turned(1))
-  tab.store(:local, "design", json.encode(theirs))
+  store_design(tab, theirs)
   wait(2s)
   expect tab.count(css(".suggestion")) == 0
   tab.click("Cancel")

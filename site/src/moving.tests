@@ -1,7 +1,6 @@
 // A part or a screw goes only where the engineer's hand sends it.
-import json
 import test_tabs { BrowserTab, css, open_blank_tab, wait }
-import ./page_helpers { open_with, point_at, stored_design }
+import ./page_helpers { drag, open_with, store_design, stored_design }
 import ./rules/board { Screw }
 import ./rules/design { Design }
 import ./rules/fixtures { crossed_design }
@@ -18,10 +17,7 @@ fn overhanging() -> Design {
 
 test "a part that was put over the edge stays there when it's clicked, or nudged along the edge" {
   tab = open_with(overhanging())
-  point_at(tab, 39.0, 5.0)
-  tab.pointer_down()
-  point_at(tab, 39.1, 5.0)
-  tab.pointer_up()
+  drag(tab, (39.0, 5.0), (39.1, 5.0))
   expect stored_design(tab) == overhanging()
   tab.press("up")
   expect stored_design(tab).poses[2] == Pose { x: 3950, y: 550 }
@@ -42,10 +38,7 @@ test "on a board of any scale, a click that shakes by three pixels moves nothing
     design.board.screws[0].center(),
   ] {
     (x, y) = (F64(center.x) / 100.0, F64(center.y) / 100.0)
-    point_at(tab, x, y)
-    tab.pointer_down()
-    point_at(tab, x - 3.0 * pixel, y + 3.0 * pixel)
-    tab.pointer_up()
+    drag(tab, (x, y), (x - 3.0 * pixel, y + 3.0 * pixel))
     expect stored_design(tab) == design
   }
 }
@@ -87,7 +80,7 @@ test "wherever a part is, an arrow takes it half a millimeter that way, or up to
 fn type_on_a_touch_screen() -> BrowserTab {
   tab = open_blank_tab()
   tab.add_touch_screen()
-  tab.store(:local, "design", json.encode(crossed_design()))
+  store_design(tab, crossed_design())
   tab.visit("/")
   tab.tap("R2 on the board")
   tab.type("X", "20")

@@ -1,6 +1,6 @@
 // A notice mustn't lie over a form's buttons, where it would swallow their clicks.
-import test_tabs { BrowserTab, becomes_true, css, open_tab, wait }
-import ./page_helpers { open_crossed, stored_design }
+import test_tabs { BrowserTab, css, open_tab, wait }
+import ./page_helpers { enter, open_crossed, stored_design, untangle, untangled_notice }
 
 with test_tabs
 
@@ -14,17 +14,14 @@ fn expect_buttons_clear(tab: BrowserTab) {
 test "case 8: the list's buttons work as soon as Untangle ends" {
   set_time_limit(180s)
   tab = open_tab("/")
-  tab.set_frame_rate(4)
   wait(1s)
-  tab.click("Untangle")
-  notice = "Untangled. Undo takes it all back."
-  expect becomes_true(120s, () => tab.is_visible(notice))
+  untangle(tab)
   for width in [1280, 390] {
     tab.resize(width, 800)
     for (button, pairs) in [("Cancel", 3), ("Apply", 4)] {
       tab.click("Edit as list")
       tab.paste("List", "close | R1 R2 | 50\n")
-      expect tab.is_visible(notice)
+      expect tab.is_visible(untangled_notice)
       expect_buttons_clear(tab)
       tab.click(button)
       expect tab.count(css("dialog")) == 0 and stored_design(tab).close_pairs.size == pairs
@@ -42,10 +39,7 @@ test "however many notices there are, they keep off each form's buttons" {
 
   // Warnings pile up, where other notices would replace one another.
   tab.click("Select R2")
-  for _ in 0..12 {
-    tab.type("X", "99")
-    tab.press("enter")
-  }
+  for _ in 0..12 { enter(tab, "X", "99") }
 
   for (list, form) in [
     ("Parts", "Edit as list"),

@@ -1,6 +1,7 @@
 // The page on a phone. A touch screen has larger controls than a window that's merely narrow.
 import json
 import test_tabs { BoundingBox, BrowserTab, css, open_blank_tab, wait }
+import ./page_helpers { offer_file, store_design }
 import ./rules/design { Design }
 import ./rules/examples
 import ./rules/ranking { keep_arrangement }
@@ -14,7 +15,7 @@ fn open_on_phone(design: Design, width: Int) -> BrowserTab {
   tab.add_touch_screen()
   tab.resize(width, height)
   tab.set_frame_rate(4)
-  tab.store(:local, "design", json.encode(design))
+  store_design(tab, design)
   tab.visit("/")
   tab
 }
@@ -104,7 +105,6 @@ test "with the widest of everything, each list and each dialog fits a touch scre
   // The narrowest, and the narrowest of each of the layouts above it.
   width = each(320, 384, 480, 769, 992)
   tab = open_on_phone(widest_design(), width)
-  tab.add_file("wide.json", "application/json", json.encode(widest_design()).bytes)
   tab.press_in("Select WWWWWWWWWW2", "enter")
   for (list, opener) in [
     ("Parts", "Edit as list"),
@@ -118,7 +118,7 @@ test "with the widest of everything, each list and each dialog fits a touch scre
     tab.press_in(list, "enter")
     expect_page_fits(tab, width)
     if opener == "Open design" {
-      tab.drop_files(css(".figures"), ["wide.json"])
+      offer_file(tab, json.encode(widest_design()).bytes)
     } else {
       tab.press_in(opener, "enter")
     }

@@ -1,7 +1,7 @@
 // The question before another design takes the open one's place.
 import json
-import test_tabs { BrowserTab, css, open_tab, wait }
-import ./page_helpers { open_crossed, open_with, stored_design }
+import test_tabs { css, open_tab, wait }
+import ./page_helpers { offer_file, open_crossed, open_with, stored_design }
 import ./rules/awkward { Sketch, design_from }
 import ./rules/examples
 import ./rules/fixtures { crossed_design }
@@ -9,11 +9,6 @@ import ./rules/fixtures { crossed_design }
 with test_tabs
 
 const question = "It takes the place of the board that's open. Undo can bring that back, but it reaches back only 200 steps, and only until you leave the page or another tab changes the board."
-
-fn offer_file(tab: BrowserTab, body: [u8]) {
-  tab.add_file("offered.json", "application/json", body)
-  tab.drop_files(css(".stage"), ["offered.json"])
-}
 
 test "case 4: the question gives Undo's limits, and downloads the open board" {
   tab = open_tab("/")

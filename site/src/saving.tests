@@ -1,7 +1,9 @@
 // The design in the browser's storage, which other tabs write too.
 import json
 import test_tabs { BrowserTab, css, open_tab, wait }
-import ./page_helpers { open_crossed, open_with, point_at, stored_design }
+import ./page_helpers {
+  drag, open_crossed, open_with, save_elsewhere, stored_design, wait_until_untangled,
+}
 import ./rules/design { Design }
 import ./rules/fixtures { crossed_design }
 import ./rules/groups { regrouped }
@@ -53,12 +55,7 @@ fn make(tab: BrowserTab, kind: Edit) {
     :replace => for step in ["New", "Empty board", "Replace"] { tab.click(step) }
     :undo => tab.click("Undo")
     :redo => tab.click("Redo")
-    :drag => {
-      point_at(tab, 28.0, 5.0)
-      tab.pointer_down()
-      point_at(tab, 20.0, 20.0)
-      tab.pointer_up()
-    }
+    :drag => { drag(tab, (28.0, 5.0), (20.0, 20.0)) }
   }
 
   wait(3s)
@@ -119,8 +116,7 @@ test "a half-filled form outlasts an Untangle that ends in another tab" {
   other.click("Untangle")
   tab.click("Add part")
   tab.type("Pins", "VCC GND OUT")
-  wait(5s)
-  expect other.is_visible("Untangled. Undo takes it all back.")
+  wait_until_untangled(other)
   expect tab.count(css("dialog")) == 1 and tab.value("Pins") == "VCC GND OUT"
 }
 
@@ -155,8 +151,7 @@ test "a form stays open unless another tab changes the parts or the pairs, and n
   for step in [form.list, form.opener] { tab.click(step) }
   tab.type(form.field, "7")
   theirs = changed(design, change)
-  tab.store(:local, "design", json.encode(theirs))
-  wait(1s)
+  save_elsewhere(tab, theirs)
   if change is :moves | :keeps | :resizes {
     tab.click("Save")
     match form {

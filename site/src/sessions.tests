@@ -1,6 +1,6 @@
 // Generated sessions, which mix the ways of moving parts.
 import test_tabs { BrowserTab, css }
-import ./page_helpers { open_crossed, point_at, stored_design, threads }
+import ./page_helpers { hold, open_crossed, stored_design, threads }
 import ./rules/fixtures { crossed_design }
 
 with test_tabs
@@ -64,9 +64,11 @@ test "no drag changes the connections or moves the connector, with any key press
   for key in Key.all {
     for name in Name.all {
       pose = stored_design(tab).poses[Int(name)]
-      point_at(tab, F64(pose.x) / 100.0, F64(pose.y) / 100.0)
-      tab.pointer_down()
-      point_at(tab, F64(10 + 3 * Int(key)), F64(5 + 7 * Int(name)))
+      hold(
+        tab,
+        (F64(pose.x) / 100.0, F64(pose.y) / 100.0),
+        (F64(10 + 3 * Int(key)), F64(5 + 7 * Int(name))),
+      )
       tab.press(key.keys)
       tab.pointer_up()
       expect_same_circuit(tab)

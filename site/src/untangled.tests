@@ -1,6 +1,6 @@
 // Where Untangle ends up, on boards where one glance shows what would help.
 import test_tabs { BrowserTab, css, open_tab, wait }
-import ./page_helpers { open_with, stored_design }
+import ./page_helpers { effort, open_with, stored_design, untangle }
 import ./rules/board { Screw }
 import ./rules/examples { weather_badge }
 import ./rules/fixtures { socket_and_chip, stranded_row }
@@ -9,16 +9,10 @@ import ./rules/pose { Pose }
 
 with test_tabs
 
-fn effort(tab: BrowserTab) -> F64 {
-  tab.texts(css(".figures dd"))[0].to_float() else panic("it's a number")
-}
-
-// It has to come to an end, and leave nothing for Checks to list.
-fn untangle(tab: BrowserTab) {
-  tab.set_frame_rate(4)
-  tab.click("Untangle")
-  wait(60s)
-  expect tab.is_disabled("Untangle") and tab.texts(css(".problem")).is_empty()
+// It has to leave nothing for Checks to list.
+fn untangle_cleanly(tab: BrowserTab) {
+  untangle(tab)
+  expect tab.texts(css(".problem")).is_empty()
 }
 
 test "a part is brought along a strip of 300 by 10 mm, whichever way that lies" {
@@ -30,7 +24,7 @@ test "a part is brought along a strip of 300 by 10 mm, whichever way that lies" 
     )
   )
   expect effort(tab) >= 282.0
-  untangle(tab)
+  untangle_cleanly(tab)
   expect effort(tab) <= 12.0
 }
 
@@ -40,7 +34,7 @@ test "a limit of 0.3 mm is met, and the pinned part stays where it is" {
   var design = socket_and_chip(6000, 4000, by_the_edge, Pose { x: 5000, y: 2000 })
   design.keep_close(0, 1, 30)
   tab = open_with(design)
-  untangle(tab)
+  untangle_cleanly(tab)
   expect stored_design(tab).poses[0] == by_the_edge
   tab.click("Pairs")
   expect tab.texts(css(".rows small")) == ["0.3 mm apart, of 0.3 allowed"]
@@ -61,7 +55,7 @@ test "a close pair is moved as one piece, which is one step for Undo" {
   tab.click("Undo")
   expect stored_design(tab) == design and tab.is_disabled("Undo")
   wait(1s)
-  untangle(tab)
+  untangle_cleanly(tab)
   expect effort(tab) <= 10.0
 }
 
@@ -76,7 +70,7 @@ test "with Moves unticked, no card moves a pair as one piece" {
 test "three parts that are linked through the middle one are moved together" {
   tab = open_with(stranded_row(["U1", "C1", "Y1"]))
   expect effort(tab) == 40.5 and cards_naming(tab, ["U1", "C1", "Y1"]).size == 1
-  untangle(tab)
+  untangle_cleanly(tab)
   expect effort(tab) <= 12.0
 }
 
@@ -87,7 +81,7 @@ test "a pinned partner isn't taken along, and still binds" {
   // U1 faces the wrong way, so that Untangle has something to do.
   design.place(1, design.poses[1].turned(2))
   tab = open_with(design)
-  untangle(tab)
+  untangle_cleanly(tab)
   after = stored_design(tab)
   expect after.poses[2] == Pose { x: 5450, y: 2000 }
   expect gap_of(after, after.poses, after.close_pairs[0]) <= 100
@@ -101,7 +95,7 @@ test "a pair finds its way round a screw" {
   var design = stranded_row(["U1", "C1"])
   design.board.screws.push(Screw { x: 1400, y: 2000, clear_diameter: 600 })
   tab = open_with(design)
-  untangle(tab)
+  untangle_cleanly(tab)
   expect effort(tab) <= 15.0
 }
 
@@ -109,7 +103,7 @@ test "the Weather badge's regulator isn't left stranded" {
   set_time_limit(120s)
   tab = open_tab("/")
   wait(1s)
-  untangle(tab)
+  untangle_cleanly(tab)
   expect effort(tab) <= 330.0
   expect stored_design(tab).poses[..2] == weather_badge().poses[..2]
 }

@@ -1,6 +1,6 @@
 // Whatever interrupts Untangle has to stop it, and neither may write over the other's work.
-import test_tabs { BrowserTab, css, open_tab, wait }
-import ./page_helpers { figures, point_at, stored_design }
+import test_tabs { BrowserTab, open_tab, wait }
+import ./page_helpers { figures, point_at, stored_design, untangle, untangled_notice }
 import ./rules/design { Design }
 import ./rules/examples { weather_badge }
 import ./rules/pose { Pose }
@@ -28,7 +28,7 @@ fn design_at_rest(tab: BrowserTab) -> Design {
   (design, shown) = (stored_design(tab), figures(tab))
   wait(2s)
   expect stored_design(tab) == design and figures(tab) == shown
-  expect tab.is_enabled("Untangle") and not tab.is_visible("Untangled. Undo takes it all back.")
+  expect tab.is_enabled("Untangle") and not tab.is_visible(untangled_notice)
   design
 }
 
@@ -73,9 +73,8 @@ test "a part that's pinned during Untangle isn't moved by it, then or later" {
   tab = open_untangling()
   for step in ["Select D1", "Pin"] { tab.click(step) }
   pinned = design_at_rest(tab)
-  tab.click("Untangle")
-  wait(60s)
-  expect tab.is_disabled("Untangle") and stored_design(tab).poses != pinned.poses
+  untangle(tab)
+  expect stored_design(tab).poses != pinned.poses
   for part in [0, 1, 13] { expect stored_design(tab).poses[part] == pinned.poses[part] }
 }
 
