@@ -156,3 +156,12 @@ test "a large board is shaded in larger squares, and its key says so" {
   )
   expect squares == ["0 0 750 750", "0 750 750 750"] and tab.count(css("rect.heat-2")) == 2
 }
+
+test "a part dragged onto another or onto a screw is reported" {
+  tab = open_crossed()
+  hold(tab, (28.0, 5.0), (8.0, 9.0))
+  expect tab.texts(css(".problem")) == ["R1 overlaps R2"]
+  expect tab.count(css(".blocked")) == 2
+  point_at(tab, 33.0, 24.0)
+  expect tab.texts(css(".problem")) == ["R2 is in a screw's clear area"]
+}

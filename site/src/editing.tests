@@ -102,13 +102,6 @@ test "a new group leaves alone one that a file left without a name" {
   expect tab.texts(css(".rows .words > small")) == ["J1.1, R1.2", "J1.2, R1.1, R2.1", "R2.2, R2.3"]
 }
 
-test "the part's form says which connections the pins that are typed would lose" {
-  tab = open_crossed()
-  tab.click("Edit R1")
-  tab.type("Pins", "IN 2 EN")
-  expect tab.texts(css("dialog .warning")) == ["This disconnects a pin from B."]
-}
-
 test "pins may share a name, and are numbered wherever they're named" {
   tab = open_crossed()
   tab.click("Edit J1")
@@ -156,26 +149,6 @@ test "a new group leaves another alone, whatever that one is called" (name: Text
   design = stored_design(connect_spares_beside(name))
   expect design.parts[0].pins.map(pin => pin.group) == [some(name), some("B")]
   expect design.parts[1].pins.map(pin => pin.group) == [some("B"), some(name)]
-}
-
-type PinNumber = Int where 0 <= it <= 4
-type PinNumbers = List<PinNumber> where it.size <= 4
-
-test "whatever pins are typed, the connections that go are just those that the form warned of" (
-  numbers: PinNumbers,
-) {
-  tab = open_crossed()
-  tab.click("Edit J1")
-  tab.type("Pins", numbers.map(number => "{number}").join(" "))
-  warning = tab.texts(css("dialog .warning")).filter(it => not it.starts_with("This moves"))
-  tab.click("Save")
-  pins = stored_design(tab).parts[0].pins
-  lost = ["A", "B"].filter(group => not pins.any(pin => pin.group == group))
-  expect warning == match lost {
-    [] => []
-    [one] => ["This disconnects a pin from {one}."]
-    else => ["This disconnects pins from A, B."]
-  }
 }
 
 test "a form's own save isn't taken for a change elsewhere" {

@@ -1,6 +1,6 @@
 // Retyping a part's pins in its form.
 import test_tabs { BrowserTab, css }
-import ./page_helpers { open_with, stored_design }
+import ./page_helpers { open_crossed, open_with, stored_design }
 import ./rules/fixtures { crossed_design }
 import ./rules/part { Pin }
 
@@ -52,6 +52,13 @@ test "case 3: the form says which connections would move, and which would go" {
     == ("This moves B to another pad. This disconnects a pin from A.", "B -")
 }
 
+test "the part's form says which connections the pins that are typed would lose" {
+  tab = open_crossed()
+  tab.click("Edit R1")
+  tab.type("Pins", "IN 2 EN")
+  expect tab.texts(css("dialog .warning")) == ["This disconnects a pin from B."]
+}
+
 type Name = io | gnd | led
 type Names = List<Name> where it.size <= 4
 type Group = first | second
@@ -71,5 +78,25 @@ test "whatever is typed, the form names just the groups whose pads then change" 
     has_fewer_pads = now.count(it => it == group) < was.count(it => it == group)
     expect moving.contains(group) == has_new_pad
     expect (going else "").contains(group) == has_fewer_pads
+  }
+}
+
+type PinNumber = Int where 0 <= it <= 4
+type PinNumbers = List<PinNumber> where it.size <= 4
+
+test "whatever pins are typed, the connections that go are just those that the form warned of" (
+  numbers: PinNumbers,
+) {
+  tab = open_crossed()
+  tab.click("Edit J1")
+  tab.type("Pins", numbers.map(number => "{number}").join(" "))
+  warning = tab.texts(css("dialog .warning")).filter(it => not it.starts_with("This moves"))
+  tab.click("Save")
+  pins = stored_design(tab).parts[0].pins
+  lost = ["A", "B"].filter(group => not pins.any(pin => pin.group == group))
+  expect warning == match lost {
+    [] => []
+    [one] => ["This disconnects a pin from {one}."]
+    else => ["This disconnects pins from A, B."]
   }
 }

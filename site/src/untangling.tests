@@ -1,13 +1,129 @@
-// Whatever interrupts Untangle has to stop it, and neither may write over the other's work.
-import test_tabs { BrowserTab, open_tab, wait }
-import ./page_helpers { figures, point_at, stored_design, untangle, untangled_notice }
+// Untangle: where it ends up, and then what stops it.
+import test_tabs { BrowserTab, css, open_tab, wait }
+import ./page_helpers {
+  effort, figures, open_with, point_at, stored_design, untangle, untangled_notice,
+}
+import ./rules/board { Screw }
 import ./rules/design { Design }
 import ./rules/examples { weather_badge }
+import ./rules/fixtures { crossed_design, socket_and_chip, stranded_row }
 import ./rules/pose { Pose }
+import ./rules/problems { gap_of }
 
 with test_tabs
 
-// Untangle has moved some parts, and has more to move.
+// It has to leave nothing for Checks to list.
+fn untangle_cleanly(tab: BrowserTab) {
+  untangle(tab)
+  expect tab.texts(css(".problem")).is_empty()
+}
+
+test "untangling the example mends its problems and halves its effort" {
+  set_time_limit(120s)
+  tab = open_tab("/")
+  wait(1s)
+  expect tab.texts(css(".problem")) == ["C2 is 6.91 mm too far from U1"]
+  before = effort(tab)
+  untangle(tab)
+  expect effort(tab) < before / 2.0 and tab.count(css(".problem")) == 0
+}
+
+test "the Weather badge's regulator isn't left stranded" {
+  set_time_limit(120s)
+  tab = open_tab("/")
+  wait(1s)
+  untangle_cleanly(tab)
+  expect effort(tab) <= 330.0
+  expect stored_design(tab).poses[..2] == weather_badge().poses[..2]
+}
+
+test "with Flips off, Untangle leaves every part on its side" {
+  var design = crossed_design()
+  design.place(1, Pose { x: 2800, y: 500, side: :bottom })
+  design.place(2, Pose { x: 500, y: 900 })
+  tab = open_with(design)
+  untangle(tab)
+  expect stored_design(tab).poses.map(pose => pose.side.name) == ["top", "bottom", "top"]
+}
+
+test "a part is brought along a strip of 300 by 10 mm, whichever way that lies" {
+  j1 = Pose { x: 500, y: 500 }
+  tab = open_with(
+    each(
+      socket_and_chip(30_000, 1000, j1, Pose { x: 29_000, y: 500 }),
+      socket_and_chip(1000, 30_000, j1, Pose { x: 500, y: 29_000 }),
+    )
+  )
+  expect effort(tab) >= 282.0
+  untangle_cleanly(tab)
+  expect effort(tab) <= 12.0
+}
+
+const by_the_edge = Pose { x: 500, y: 2000 }
+
+test "a limit of 0.3 mm is met, and the pinned part stays where it is" {
+  var design = socket_and_chip(6000, 4000, by_the_edge, Pose { x: 5000, y: 2000 })
+  design.keep_close(0, 1, 30)
+  tab = open_with(design)
+  untangle_cleanly(tab)
+  expect stored_design(tab).poses[0] == by_the_edge
+  tab.click("Pairs")
+  expect tab.texts(css(".rows small")) == ["0.3 mm apart, of 0.3 allowed"]
+}
+
+test "Untangle brings a close pair to its connection" {
+  tab = open_with(stranded_row(["U1", "C1"]))
+  untangle_cleanly(tab)
+  expect effort(tab) <= 10.0
+}
+
+test "Untangle brings three parts that are linked through the middle one" {
+  tab = open_with(stranded_row(["U1", "C1", "Y1"]))
+  untangle_cleanly(tab)
+  expect effort(tab) <= 12.0
+}
+
+test "a pinned partner isn't taken along, and still binds" {
+  var design = stranded_row(["U1", "C1"])
+  design.parts[2].is_pinned = true
+
+  // U1 faces the wrong way, so that Untangle has something to do.
+  design.place(1, design.poses[1].turned(2))
+  tab = open_with(design)
+  untangle_cleanly(tab)
+  after = stored_design(tab)
+  expect after.poses[2] == Pose { x: 5450, y: 2000 }
+  expect gap_of(after, after.poses, after.close_pairs[0]) <= 100
+
+  // The way that it faced at first, nothing helps.
+  design.place(1, design.poses[1].turned(2))
+  expect open_with(design).is_disabled("Untangle")
+}
+
+test "a pair finds its way round a screw" {
+  var design = stranded_row(["U1", "C1"])
+  design.board.screws.push(Screw { x: 1400, y: 2000, clear_diameter: 600 })
+  tab = open_with(design)
+  untangle_cleanly(tab)
+  expect effort(tab) <= 15.0
+}
+
+test "untangling can be stopped, and is undone in one step" {
+  tab = open_tab("/")
+  wait(1s)
+  before = figures(tab)
+  tab.click("Untangle")
+  wait(1s)
+  tab.click("Stop")
+  stopped_at = figures(tab)
+  wait(2s)
+  expect figures(tab) == stopped_at and stopped_at != before
+  tab.click("Undo")
+  expect figures(tab) == before
+}
+
+// Untangle has moved some parts, and has more to move. Whatever interrupts it then has to stop it,
+// and neither may write over the other's work.
 fn start_untangling(tab: BrowserTab) {
   wait(1s)
   before = figures(tab)

@@ -1,10 +1,10 @@
-import test_tabs { BrowserTab, css, open_tab, wait }
-import ./page_helpers {
-  effort, figures, hold, open_crossed, open_with, point_at, stored_design, threads, untangle,
-}
+// The suggestions' cards: what each says and previews, and what taking it does.
+import test_tabs { BrowserTab, css, wait }
+import ./page_helpers { effort, figures, open_crossed, open_with, stored_design, threads }
 import ./rules/design { Design }
 import ./rules/fixtures { crossed_design, stranded_row }
 import ./rules/pose { Pose }
+import ./rules/problems { gap_of }
 import ./rules/proposal { Tactic }
 
 with test_tabs
@@ -97,12 +97,6 @@ test "a swap exchanges two parts' places, and says if they flip or turn too" {
   ) == "Swap R1 with R2, flipping both, and turn Easier to wire −36.0"
 }
 
-test "with Flips off, Untangle leaves every part on its side" {
-  tab = open_with(arranged(Pose { x: 2800, y: 500, side: :bottom }, r2: Pose { x: 500, y: 900 }))
-  untangle(tab)
-  expect stored_design(tab).poses.map(pose => pose.side.name) == ["top", "bottom", "top"]
-}
-
 test "a move says how far it goes" {
   r1 = Pose { x: 500, y: 900, turn: :half }
   expect take_best(:move, arranged(r1), arranged(r1, r2: Pose { x: 1050, y: 750 }))
@@ -134,35 +128,31 @@ test "a cluster that turns says so" {
     == "Move U1 and C1 together, and turn Easier to wire −41.5"
 }
 
-test "a part dragged onto another or onto a screw is reported" {
-  tab = open_crossed()
-  hold(tab, (28.0, 5.0), (8.0, 9.0))
-  expect tab.texts(css(".problem")) == ["R1 overlaps R2"]
-  expect tab.count(css(".blocked")) == 2
-  point_at(tab, 33.0, 24.0)
-  expect tab.texts(css(".problem")) == ["R2 is in a screw's clear area"]
+fn cards_naming(tab: BrowserTab, names: [Str]) -> List<Text> {
+  tab.texts(css(".suggestion strong")).filter(words => names.all(name => words.contains(name)))
 }
 
-test "untangling the example mends its problems and halves its effort" {
-  set_time_limit(120s)
-  tab = open_tab("/")
-  wait(1s)
-  expect tab.texts(css(".problem")) == ["C2 is 6.91 mm too far from U1"]
-  before = effort(tab)
-  untangle(tab)
-  expect effort(tab) < before / 2.0 and tab.count(css(".problem")) == 0
-}
-
-test "untangling can be stopped, and is undone in one step" {
-  tab = open_tab("/")
-  wait(1s)
-  before = figures(tab)
-  tab.click("Untangle")
-  wait(1s)
-  tab.click("Stop")
-  stopped_at = figures(tab)
-  wait(2s)
-  expect figures(tab) == stopped_at and stopped_at != before
+test "a close pair is moved as one piece, which is one step for Undo" {
+  design = stranded_row(["U1", "C1"])
+  tab = open_with(design)
+  expect effort(tab) == 43.5 and cards_naming(tab, ["U1", "C1"]).size == 1
+  tab.click(css(".suggestion:first-child"))
+  moved = stored_design(tab)
+  expect moved.poses[1].x < 2000 and moved.poses[2].x < 2000
+  expect gap_of(moved, moved.poses, moved.close_pairs[0]) == 50
   tab.click("Undo")
-  expect figures(tab) == before
+  expect stored_design(tab) == design and tab.is_disabled("Undo")
+}
+
+test "with Moves unticked, no card moves a pair as one piece" {
+  tab = open_with(stranded_row(["U1", "C1"]))
+  expect cards_naming(tab, ["Move"]).size == 1
+  for tactic in ["Moves", "Flips"] { tab.click(tactic) }
+  wait(1s)
+  expect cards_naming(tab, ["Move"]).is_empty() and not tab.is_visible("Looking for improvements…")
+}
+
+test "three parts that are linked through the middle one get one card" {
+  tab = open_with(stranded_row(["U1", "C1", "Y1"]))
+  expect effort(tab) == 40.5 and cards_naming(tab, ["U1", "C1", "Y1"]).size == 1
 }
