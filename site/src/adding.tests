@@ -1,6 +1,8 @@
 // Where new parts land.
 import test_tabs { BrowserTab, css, open_tab, wait }
-import ./page_helpers { add_to_list, open_with, stored_design, untangle }
+import ./page_helpers {
+  add_to_list, enter, figures, open_crossed, open_with, stored_design, untangle,
+}
 import ./rules/board { Board, BoardSize }
 import ./rules/design { Design }
 import ./rules/examples
@@ -69,4 +71,16 @@ test "case 6: new parts keep clear of the others in each kept arrangement" {
   expect stored_design(tab) == added
   tab.click("Undo")
   expect stored_design(tab) == before
+}
+
+test "a part that's added later has the same place in an earlier arrangement, if that's free there" {
+  tab = open_crossed()
+  tab.click("Keep this one")
+  tab.click("Add part")
+  tab.click("Save")
+  tab.click("Select U1")
+  enter(tab, "X", "12")
+  tab.click("Go back to Try 1")
+  expect (tab.value("X"), tab.value("Y")) == ("20.00", "15.00")
+  expect figures(tab) == "35.0 | 30.0 mm | 1 | 0"
 }

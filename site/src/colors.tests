@@ -1,3 +1,4 @@
+// The groups' colors.
 import test_tabs { BrowserTab, css, open_tab, wait }
 import ./page_helpers { figures, open_with, untangle }
 import ./rules/design { Design }

@@ -1,3 +1,4 @@
+// Keeping arrangements, their ranking, and going back to them.
 import test_tabs { css }
 import ./page_helpers { enter, figures, open_crossed, stored_design, threads }
 import ./rules/pose { Pose }
@@ -73,16 +74,4 @@ test "an arrangement that would put a part on top of a pinned one is ranked with
   expect tab.texts(css(".kept .bad")) == ["1 problem"]
   tab.click("Go back to Try 1")
   expect tab.texts(css(".problem")) == ["R1 overlaps R2"]
-}
-
-test "a part that's added later has the same place in an earlier arrangement, if that's free there" {
-  tab = open_crossed()
-  tab.click("Keep this one")
-  tab.click("Add part")
-  tab.click("Save")
-  tab.click("Select U1")
-  enter(tab, "X", "12")
-  tab.click("Go back to Try 1")
-  expect (tab.value("X"), tab.value("Y")) == ("20.00", "15.00")
-  expect figures(tab) == "35.0 | 30.0 mm | 1 | 0"
 }

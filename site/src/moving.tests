@@ -1,12 +1,107 @@
-// A part or a screw goes only where the engineer's hand sends it.
+// Moving a part alone, or a screw. It goes only where the engineer's hand sends it.
 import test_tabs { BrowserTab, css, open_blank_tab, wait }
-import ./page_helpers { drag, open_with, store_design, stored_design }
+import ./page_helpers {
+  drag, enter, figures, hold, open_crossed, open_with, point_at, store_design, stored_design,
+  threads,
+}
 import ./rules/board { Screw }
 import ./rules/design { Design }
 import ./rules/fixtures { crossed_design }
 import ./rules/pose { Pose }
 
 with test_tabs
+
+test "threads follow a part while it's dragged, and it stays on the board" {
+  tab = open_crossed()
+  hold(tab, (28.5, 5.0), (5.6, 14.1))
+  expect threads(tab) == ["350 500 650 900", "650 500 350 900", "350 900 350 1400"]
+  point_at(tab, 41.5, 5.0)
+  tab.pointer_up()
+  point_at(tab, 20.0, 20.0)
+  tab.reload()
+  expect figures(tab) == "45.0 | 40.0 mm | 1 | 0"
+}
+
+test "a part that's caught as it glides follows the pointer, but a mere click lets it go on" {
+  tab = open_crossed()
+  tab.click("Select R2")
+  enter(tab, "X", "12")
+
+  // Undo sends it back to 28 mm, and it hasn't set off yet.
+  tab.click("Undo")
+  hold(tab, (12.0, 5.0), (12.1, 5.1))
+  expect (tab.value("X"), tab.value("Y")) == ("28.00", "5.00")
+  point_at(tab, 15.0, 20.0)
+  tab.pointer_up()
+  expect (tab.value("X"), tab.value("Y")) == ("15.00", "20.00")
+}
+
+test "a pinned connector can't be dragged" {
+  tab = open_crossed()
+  drag(tab, (5.0, 5.0), (20.0, 20.0))
+  expect figures(tab) == "35.0 | 30.0 mm | 1 | 0"
+}
+
+test "a screw can be dragged, and takes its clear area with it" {
+  tab = open_crossed()
+  drag(tab, (35.0, 25.0), (28.0, 8.0))
+  expect tab.attribute(css(".screw"), "transform") == "translate(2800 800)"
+  expect tab.texts(css(".problem")) == ["R2 is in a screw's clear area"]
+}
+
+test "turning and flipping carry the threads with their pins" {
+  tab = open_crossed()
+  tab.focus("R1 on the board")
+  tab.click("Turn left")
+  expect threads(tab) == ["350 500 500 1050", "650 500 500 750", "650 500 2650 500"]
+  tab.press("shift+r")
+  tab.press("f")
+  expect threads(tab) == ["350 500 350 900", "650 500 650 900", "650 500 2650 500"]
+  expect figures(tab) == "34.0 | 28.0 mm | 0 | 2"
+  expect tab.count(css(".layer-through")) == 2
+}
+
+test "a drag with a turn in it is one step, and Escape cancels another" {
+  tab = open_crossed()
+  hold(tab, (28.0, 5.0), (18.0, 5.0))
+  for _ in 0..2 { tab.press("r") }
+  tab.pointer_up()
+  expect figures(tab) == "28.0 | 23.0 mm | 1 | 0"
+  tab.pointer_down()
+  point_at(tab, 30.0, 15.0)
+  tab.press("escape")
+  point_at(tab, 30.0, 16.0)
+  tab.pointer_up()
+  expect figures(tab) == "28.0 | 23.0 mm | 1 | 0"
+  tab.click("Undo")
+  expect figures(tab) == "35.0 | 30.0 mm | 1 | 0" and tab.is_disabled("Undo")
+  tab.click("Redo")
+  expect figures(tab) == "28.0 | 23.0 mm | 1 | 0"
+}
+
+test "a part follows the pointer when the board is zoomed" {
+  tab = open_crossed()
+  tab.focus("R2 on the board")
+  tab.type("Y", "15")
+  tab.click("Zoom in")
+  wait(1s)
+  drag(tab, (28.0, 15.0), (20.0, 12.0))
+  expect (tab.value("X"), tab.value("Y")) == ("20.00", "12.00")
+}
+
+test "a position can be typed or nudged, unless it's off the board or the part is pinned" {
+  tab = open_crossed()
+  tab.focus("R2 on the board")
+  tab.press("left")
+  expect tab.value("X") == "27.50"
+  enter(tab, "X", "99")
+  expect tab.is_visible("X must be from 0 to 40 mm.") and tab.value("X") == "27.50"
+  tab.type("X", "10.2")
+  tab.click("Pin")
+  tab.press("r")
+  expect tab.is_visible("R2 is pinned. Unpin it to move it.")
+  expect figures(tab) == "17.2 | 12.2 mm | 1 | 0"
+}
 
 // R2 hangs 1.5 mm over the right edge, as a socket might.
 fn overhanging() -> Design {

@@ -5,6 +5,7 @@ import ./page_helpers {
   drag, open_crossed, open_with, save_elsewhere, stored_design, wait_until_untangled,
 }
 import ./rules/design { Design }
+import ./rules/examples
 import ./rules/fixtures { crossed_design }
 import ./rules/groups { regrouped }
 import ./rules/ranking { keep_arrangement }
@@ -107,6 +108,14 @@ test "while the storage is full, edits and Undo still work, and are saved once t
   tab.set_storage_full(false)
   tab.click("Remove J1")
   expect stored_design(tab).parts.map(part => part.name) == ["R2"]
+}
+
+test "another tab's save closes a form here, and can't be undone from here" {
+  tab = open_crossed()
+  tab.click("Remove R2")
+  tab.click("Edit R1")
+  save_elsewhere(tab, examples.empty_board())
+  expect tab.count(css("dialog")) == 0 and tab.is_visible("0 parts") and tab.is_disabled("Undo")
 }
 
 test "a half-filled form outlasts an Untangle that ends in another tab" {
