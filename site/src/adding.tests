@@ -27,7 +27,7 @@ fn add_three_parts(tab: BrowserTab) {
   }
 }
 
-test "case 7: on a long, narrow board, each part of a list gets a free spot" {
+test "on a long, narrow board, each part of a list gets a free spot" {
   (width, height, count, size) =
     each((500, 10, 30, 5), (10, 500, 30, 5), (400, 10, 3, 7), (300, 12, 3, 11))
   tab = open_empty(100 * width, 100 * height)
@@ -35,20 +35,20 @@ test "case 7: on a long, narrow board, each part of a list gets a free spot" {
   expect tab.is_visible("{count} parts") and tab.count(css(".problem")) == 0
 }
 
-test "case 7: so does each from Add part" {
+test "on a long, narrow board, each part from Add part gets a free spot" {
   tab = open_empty(50_000, 1000)
   add_three_parts(tab)
   expect tab.is_visible("3 parts") and tab.count(css(".problem")) == 0
 }
 
-test "case 8: parts that have no free spot land in the middle" {
+test "parts that have no free spot land in the middle" {
   tab = open_with(Design { board: Board { name: "Large", width: 50_000, height: 50_000 } })
   add_to_list(tab, squares(30, "chip", 200))
   expect stored_design(tab).poses
     == [Pose { x: 24_650, y: 24_650 }] + List.filled(29, Pose { x: 25_000, y: 25_000 })
 }
 
-test "case 6: new parts keep clear of the others in each kept arrangement" {
+test "new parts keep clear of the others in each kept arrangement" {
   set_time_limit(180s)
   tab = open_tab("/")
   tab.set_frame_rate(4)

@@ -1,4 +1,4 @@
-// While Bring partners is on, a part takes its close partners along. The cases are the ticket's.
+// While Bring partners is on, a part takes its close partners along.
 import random
 import test_tabs { BrowserTab, css, open_tab, wait }
 import ./page_helpers { drag, enter, hold, open_with, point_at, stored_design, threads }
@@ -95,7 +95,7 @@ test "a pinned part isn't marked, nor is one beyond it, and it has no partners i
   expect marked(tab).is_empty()
 }
 
-test "case 8: the switch is in view with the board, in a wide window or a narrow one" {
+test "the switch is in view with the board, in a wide window or a narrow one" {
   tab = open_tab("/")
   width = each(1280, 390)
   tab.resize(width, 800)
@@ -105,7 +105,7 @@ test "case 8: the switch is in view with the board, in a wide window or a narrow
   expect not tab.overflows_horizontally(css("html"))
 }
 
-test "case 1: a drag takes the partners and their threads along, as one step" {
+test "a drag takes the partners and their threads along, as one step" {
   set_time_limit(120s)
   tab = open_bringing()
   for step in ["Select U1", "Pairs"] { tab.click(step) }
@@ -128,7 +128,7 @@ test "case 1: a drag takes the partners and their threads along, as one step" {
   expect moved(tab) == ["U1 36 25 180° top"]
 }
 
-test "case 2: a nudge or a typed position moves them all, from any of them, as one step" {
+test "a nudge or a typed position moves them all, from any of them, as one step" {
   tab = open_bringing()
   tab.click("Select Y1")
   tab.press("up")
@@ -142,7 +142,7 @@ test "case 2: a nudge or a typed position moves them all, from any of them, as o
   expect moved(tab).is_empty() and tab.is_disabled("Undo")
 }
 
-test "case 3: a drag stops where the first of them reaches the edge, and slides along it" {
+test "a drag stops where the first of them reaches the edge, and slides along it" {
   tab = open_bringing()
   drag(tab, (31.0, 22.0), (35.0, 5.0))
   stopped: List<Text> = ["U1 35 16.6 180° top", "Y1 45.5 10.6 0° top", "C2 27 1.1 0° top"]
@@ -153,7 +153,7 @@ test "case 3: a drag stops where the first of them reaches the edge, and slides 
   expect moved(tab).is_empty() and tab.is_disabled("Undo")
 }
 
-test "case 4: a flip takes one part, and a turn swings them all round the selected one" {
+test "a flip takes one part, and a turn swings them all round the selected one" {
   tab = open_bringing()
   for step in ["Select C2", "Flip", "Select U1"] { tab.click(step) }
   expect moved(tab) == ["C2 23 6.5 0° bottom"]
@@ -166,7 +166,7 @@ test "case 4: a flip takes one part, and a turn swings them all round the select
   expect moved(tab) == ["C2 23 6.5 0° bottom"]
 }
 
-test "case 5: a typed position may leave a partner overhanging, but not its center off the board" {
+test "a typed position may leave a partner overhanging, but not its center off the board" {
   tab = open_bringing()
   tab.click("Select U1")
   enter(tab, "Y", "16")
@@ -191,14 +191,14 @@ test "a position that's off the board for the selected part itself names that pa
   expect moved(tab).is_empty() and tab.value("X") == "31.00"
 }
 
-test "case 6: a turn that would take a center off the board moves nothing" {
+test "a turn that would take a center off the board moves nothing" {
   tab = open_bringing()
   for step in ["Select C2", "Turn right"] { tab.click(step) }
   expect tab.is_visible("U1's center would be off the board, so nothing moved.")
   expect moved(tab).is_empty() and tab.is_disabled("Undo")
 }
 
-test "case 7: Escape cancels the drag for all of them, and a part with no partners goes alone" {
+test "Escape cancels the drag for all of them, and a part with no partners goes alone" {
   tab = open_bringing()
   hold(tab, (49.0, 30.0), (46.0, 30.0))
   expect ["U2", "C1", "U1"].map(it => drawn_at(tab, it)) == ["4600 3000", "4500 3550", "3100 2200"]

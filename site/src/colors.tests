@@ -67,7 +67,7 @@ test "whatever the groups are called, their hues are as far apart as can be" (nu
   expect_spread_out(Set.of(numbers).map(number => "N{number}"))
 }
 
-test "so they are with more groups than there are degrees" {
+test "the hues are spread out even with more groups than there are degrees" {
   set_time_limit(120s)
   expect_spread_out(List.filled_by(400, number => "N{number}"))
 }

@@ -37,7 +37,7 @@ fn line_counts(tab: BrowserTab) -> List<Text> {
   tab.texts(css("[role=tabpanel] .words > span")).map(row => "{row.cut(',').0}")
 }
 
-test "case 1: a list is announced, applied and undone as one step" {
+test "a list is announced, applied and undone as one step" {
   tab = new_board_with(timer)
   expect outcome(tab)
     == ["Adds 4 parts: J1, U1, R1, R2", "Adds 3 groups: GND, OUT, VCC", "Adds 1 pair"]
@@ -59,7 +59,7 @@ fn groups_of_u1(tab: BrowserTab) -> List<Text> {
   stored_design(tab).parts[1].pins.map(pin => pin.group else "-")
 }
 
-test "case 2: only the second GND is connected, and stays so when the pins are retyped" {
+test "a list can connect only the second GND, which stays so when the pins are retyped" {
   tab = new_board_with(timer.replace("U1.GND", "U1.GND#2"))
   tab.click("Apply")
   expect line_counts(tab)[0] == "GND 2 lines" and groups_of_u1(tab) == ["VCC", "-", "OUT", "GND"]
@@ -77,7 +77,7 @@ const five_mistakes = """
   close | U1 U1 | 1
   """
 
-test "case 3: mistakes are shown together, the text stays, and nothing can be applied" {
+test "mistakes are shown together, the text stays, and nothing can be applied" {
   text = "{timer}\n{five_mistakes}"
   tab = new_board_with(text)
   expect outcome(tab) == [
@@ -109,7 +109,7 @@ const third_capacitor = """
   group | GND | C3.2
   """
 
-test "case 4: a new version of the badge keeps the arrangement" {
+test "a new version of the badge's list keeps the arrangement" {
   set_time_limit(180s)
   tab = open_with(examples.weather_badge())
   untangle(tab)
@@ -149,7 +149,7 @@ test "case 4: a new version of the badge keeps the arrangement" {
   expect not tab.has_text(css("[aria-label=Checks]"), "C3")
 }
 
-test "case 5: parts that are reordered or resized stay where they were, with their pairs" {
+test "parts that are reordered or resized stay where they were, with their pairs" {
   tab = open_tab("/")
   for step in ["Keep this one", "Edit as list"] { tab.click(step) }
   before = stored_design(tab)
@@ -182,7 +182,7 @@ fn connect_by_form(tab: BrowserTab, name: Str, pins: [Str]) {
   tab.click("Save")
 }
 
-test "case 6: with awkward names from the forms, the list as it's written changes nothing" {
+test "with awkward names from the forms, the list as it's written changes nothing" {
   set_time_limit(120s)
   tab = open_with(examples.empty_board())
   add_by_form(tab, "LED 1", `10k | 1%, "thin"`, "2")
@@ -228,7 +228,7 @@ fn expect_usable(tab: BrowserTab, width: Int) {
   expect not tab.overflows_horizontally(css("#outcome"))
 }
 
-test "case 7: a chain of 120 resistors is pasted in, in a wide window or a narrow one" {
+test "a chain of 120 resistors is pasted in, in a wide window or a narrow one" {
   set_time_limit(180s)
   width = each(1280, 390)
   parts = List.filled_by(120, i => "part | R{i + 1} | resistor | 4 | 2 | two edges | 2\n").join("")

@@ -11,7 +11,7 @@ fn expect_buttons_clear(tab: BrowserTab) {
   expect not buttons.any(button => button.overlaps(notices))
 }
 
-test "case 8: the list's buttons work as soon as Untangle ends" {
+test "the list's buttons work as soon as Untangle ends" {
   set_time_limit(180s)
   tab = open_tab("/")
   wait(1s)

@@ -46,7 +46,7 @@ fn expect_dialog_fits(tab: BrowserTab, width: Int) {
   }
 }
 
-test "case 5: the example and its forms fit a phone, and their buttons can be tapped" {
+test "the example and its forms fit a phone, and their buttons can be tapped" {
   set_time_limit(120s)
   width = each(320, 360, 390, 430)
   tab = open_on_phone(examples.weather_badge(), width)

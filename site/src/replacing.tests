@@ -10,7 +10,7 @@ with test_tabs
 
 const question = "It takes the place of the board that's open. Undo can bring that back, but it reaches back only 200 steps, and only until you leave the page or another tab changes the board."
 
-test "case 4: the question gives Undo's limits, and downloads the open board" {
+test "the question gives Undo's limits, and downloads the open board" {
   tab = open_tab("/")
   tab.click("Board")
   tab.type("Board name", "My work")

@@ -27,24 +27,24 @@ fn retype(tab: BrowserTab, typed: Str) -> (Text, Text) {
   (warning, stored_design(tab).parts[2].pins.map(pin => pin.group else "-").join(" "))
 }
 
-test "case 1: renaming a pin moves no connection, and the form says that adding one would" {
+test "renaming a pin moves no connection, and the form says that adding one would" {
   tab = open_with_pins("IO IO IO IO", "A B - -")
   expect retype(tab, "LED IO IO IO") == ("", "A B - -")
   tab.click("Undo")
   expect retype(tab, "EN IO IO IO IO") == ("This moves A, B to other pads.", "- A B - -")
 }
 
-test "case 2: a pin that takes a later one's name leaves that one's connection alone" {
+test "a pin that takes a later one's name leaves that one's connection alone" {
   tab = open_with_pins("NC VCC OUT GND", "- - - GND")
   expect retype(tab, "GND VCC OUT GND") == ("", "- - - GND")
 }
 
-test "case 2: a pin that gives up a later one's name leaves both connections alone" {
+test "a pin that gives up a later one's name leaves both connections alone" {
   tab = open_with_pins("GND VCC OUT GND", "AGND - - DGND")
   expect retype(tab, "AGND VCC OUT GND") == ("", "AGND - - DGND")
 }
 
-test "case 3: the form says which connections would move, and which would go" {
+test "the form says which connections would move, and which would go" {
   tab = open_with_pins("TX RX", "A B")
   expect retype(tab, "RX TX") == ("This moves A, B to other pads.", "B A")
   other = open_with_pins("IN OUT", "A B")
