@@ -1,6 +1,6 @@
 // What the page shows of an arrangement: its threads, its figures, its shading and Checks.
-import test_tabs { BrowserTab, css }
-import ./page_helpers { figures, hold, open_crossed, open_with, point_at, threads }
+import test_tabs { BrowserTab, css, open_tab }
+import ./page_helpers { add_to_list, figures, hold, open_crossed, open_with, point_at, threads }
 import ./rules/fixtures { crossed_design }
 import ./rules/part { Pin }
 import ./rules/pose { Pose, Side, Turn }
@@ -37,6 +37,25 @@ test "a thread ends on the pad that's drawn, whichever way its part lies" {
       tab.close()
     }
   }
+}
+
+// The middle of each of the only part's pads, from its center, as in "-335 135".
+fn pad_centers(tab: BrowserTab) -> List<Text> {
+  List.filled_by(tab.count(css(".pad")), i => {
+    pad = css(":nth-child({i + 1} of .pad)")
+    box = ["x", "y", "width", "height"].map(name => {
+      (tab.attribute(pad, name) else "").to_int() else panic("it's a number")
+    })
+
+    "{box[0] + box[2] / 2} {box[1] + box[3] / 2}"
+  })
+}
+
+test "five pins on four edges are drawn counterclockwise, and leave the top edge bare" {
+  tab = open_tab("/")
+  for step in ["New", "Empty board", "Replace"] { tab.click(step) }
+  add_to_list(tab, "part | U1 | chip | 8 | 8 | four edges | 5")
+  expect pad_centers(tab) == ["-335 135", "-335 -135", "-135 -335", "135 -335", "335 -135"]
 }
 
 test "the squares that two groups share are shaded" {

@@ -1,6 +1,7 @@
 // The forms for parts and for close pairs.
-import test_tabs { css, wait }
-import ./page_helpers { figures, open_crossed, threads }
+import test_tabs { css, open_tab, wait }
+import ./page_helpers { figures, open_crossed, stored_design, threads }
+import ./rules/pose { Pose }
 
 with test_tabs
 
@@ -64,4 +65,32 @@ test "a form's own save isn't taken for a change elsewhere" {
   for step in ["Add part", "Save"] { tab.click(step) }
   wait(1s)
   expect tab.is_visible("4 parts") and tab.count(css(".toast")) == 0
+}
+
+test "the part's form takes sizes from 0.5 to 200 mm, and stays open for any other" {
+  tab = open_tab("/")
+  tab.click("Add part")
+  for (width, height) in [("0.49", "200"), ("0.5", "200.01"), ("0.5", "200")] {
+    expect tab.count(css("dialog")) == 1 and tab.is_visible("15 parts")
+    tab.type("Width (mm)", width)
+    tab.type("Height (mm)", height)
+    tab.click("Save")
+  }
+
+  design = stored_design(tab)
+  expect tab.count(css("dialog")) == 0 and design.poses[15..] == [Pose { x: 3000, y: 2100 }]
+  expect (design.parts[15].width, design.parts[15].height) == (50, 20_000)
+}
+
+test "the pair's form takes a gap of up to 500 mm, and stays open for a larger one" {
+  tab = open_tab("/")
+  for step in ["Pairs", "Keep close"] { tab.click(step) }
+  for gap in ["500.01", "500"] {
+    expect tab.count(css("dialog")) == 1 and tab.is_visible("3 close pairs")
+    tab.type("Largest gap (mm)", gap)
+    tab.click("Save")
+  }
+
+  expect tab.count(css("dialog")) == 0
+  expect stored_design(tab).close_pairs[3..].map(pair => pair.max_gap) == [50_000]
 }

@@ -1,6 +1,6 @@
 // The export's table, and its CSV.
 import test_tabs { BrowserTab, css, open_tab, wait }
-import ./page_helpers { open_crossed, open_with }
+import ./page_helpers { enter, open_crossed, open_with }
 import ./rules/fixtures { crossed_design, two_pin_part }
 import ./rules/part { Part }
 import ./rules/pose { Pose }
@@ -36,6 +36,16 @@ test "a description reaches the table and the file as it was typed, under the ri
     "R2,,28.00,5.00,0,top",
     "",
   ]
+}
+
+test "a board with a blank name is downloaded as Board, and the export tells of its problem" {
+  tab = open_tab("/")
+  tab.click("Board")
+  enter(tab, "Board name", "   ")
+  for step in ["Save design", "Export"] { tab.click(step) }
+  expect tab.is_visible("This arrangement still has 1 problem.")
+  tab.click("Download CSV")
+  expect tab.downloads().map(file => file.name) == ["Board.json", "Board positions.csv"]
 }
 
 fn expect_export_fits(tab: BrowserTab) {

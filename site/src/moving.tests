@@ -1,5 +1,5 @@
 // Moving a part alone, or a screw. It goes only where the engineer's hand sends it.
-import test_tabs { BrowserTab, css, open_blank_tab, wait }
+import test_tabs { BrowserTab, css, open_blank_tab, open_tab, wait }
 import ./page_helpers {
   drag, enter, figures, hold, open_crossed, open_with, point_at, store_design, stored_design,
   threads,
@@ -47,6 +47,12 @@ test "a screw can be dragged, and takes its clear area with it" {
   drag(tab, (35.0, 25.0), (28.0, 8.0))
   expect tab.attribute(css(".screw"), "transform") == "translate(2800 800)"
   expect tab.texts(css(".problem")) == ["R2 is in a screw's clear area"]
+}
+
+test "a screw that's dragged past a corner stops 1.5 mm from both edges" {
+  tab = open_tab("/")
+  drag(tab, (4.0, 4.0), (-1.5, -1.5))
+  expect stored_design(tab).board.screws[0] == Screw { x: 150, y: 150 }
 }
 
 test "turning and flipping carry the threads with their pins" {
@@ -116,6 +122,30 @@ test "a part that was put over the edge stays there when it's clicked, or nudged
   expect stored_design(tab) == overhanging()
   tab.press("up")
   expect stored_design(tab).poses[2] == Pose { x: 3950, y: 550 }
+}
+
+test "a turn may leave a part over the edge, and a nudge then takes it back but no further" {
+  tab = open_tab("/")
+  tab.click("Select R1")
+  enter(tab, "Y", "1.1")
+  tab.click("Turn left")
+  turned = Pose { x: 5200, y: 110, turn: :quarter }
+  expect stored_design(tab).poses[9] == turned and tab.is_visible("R1 is over the board's edge")
+  tab.press_in("R1 on the board", "down")
+  expect stored_design(tab).poses[9] == turned
+  tab.press("up")
+  expect stored_design(tab).poses[9] == Pose { ..turned, y: 160 }
+}
+
+test "a part that's wider than the board is nudged only toward the middle, and dragged right to it" {
+  var design = crossed_design()
+  design.parts[2].width = 5000
+  design.place(2, Pose { x: 2200, y: 1500 })
+  tab = open_with(design)
+  for key in ["right", "left"] { tab.press_in("R2 on the board", key) }
+  expect stored_design(tab).poses[2] == Pose { x: 2150, y: 1500 }
+  drag(tab, (21.5, 15.0), (30.0, 18.0))
+  expect stored_design(tab).poses[2] == Pose { x: 2000, y: 1800 }
 }
 
 test "on a board of any scale, a click that shakes by three pixels moves nothing" {

@@ -37,6 +37,21 @@ test "the Weather badge's regulator isn't left stranded" {
   expect stored_design(tab).poses[..2] == weather_badge().poses[..2]
 }
 
+test "Untangle needs a kind of change to be ticked, and ends the example at an effort of 307.8" {
+  set_time_limit(120s)
+  tab = open_tab("/")
+  for tactic in ["Turns", "Swaps", "Moves"] { tab.click(tactic) }
+  wait(1s)
+  expect tab.is_visible("Tick the kinds of change to look for.") and tab.is_disabled("Untangle")
+  for tactic in ["Turns", "Swaps", "Moves"] { tab.click(tactic) }
+  wait(1s)
+  untangle_cleanly(tab)
+  expect tab.texts(css(".figures dd")) == ["307.8", "267.8 mm", "8", "0", "40"]
+  expect tab.is_visible(
+    "No single change was found that helps. Try dragging a large part somewhere new."
+  )
+}
+
 test "with Flips off, Untangle leaves every part on its side" {
   var design = crossed_design()
   design.place(1, Pose { x: 2800, y: 500, side: :bottom })
