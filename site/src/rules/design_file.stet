@@ -2,7 +2,7 @@
 // page has only one of. That's mended, since refusing it would lose the whole board.
 import json
 import ./design { Arrangement, ClosePair, Design }
-import ./part_entry { unused_name }
+import ./names { unused_name }
 import ./ranking { has_distinct_names }
 
 pub fn read_design(text: Str) -> Design? {

@@ -7,9 +7,9 @@ import ./list_values {
   read_listed_pins, read_size,
 }
 import ./mentions { Mention, clashes_in, connected }
+import ./mistake { Mistake }
 import ./names { Identity, Names }
 import ./part { Part, Pin }
-import ./part_entry { Mistake }
 import ./pin_names { find_pin, pin_label, pins_called, split_number }
 import ./schematic { Schematic }
 

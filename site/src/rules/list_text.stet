@@ -1,6 +1,6 @@
 // How a line of the list is cut into fields and words, and how text is quoted so that it isn't.
 import unicode
-import ./part_entry { Mistake }
+import ./mistake { Mistake }
 
 const field_breaks = ascii_set("|\t")
 const word_breaks = ascii_set(" ,\t\r\n\u{c}")

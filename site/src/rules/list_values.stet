@@ -4,9 +4,10 @@ import unicode
 import ./geometry { Length }
 import ./list_text { is_one_word, quoted, read_text, read_words }
 import ./millimeters { Millimeters }
-import ./names { Names }
-import ./part { Kind, Part, PartSize, Pin, PinLayout }
-import ./part_entry { Mistake, counted_or_named, longest_part_name, read_name }
+import ./mistake { Mistake }
+import ./names { Names, read_name }
+import ./part { Kind, Part, PartSize, Pin, PinLayout, longest_part_name }
+import ./typed_pins { counted_or_named }
 
 pub fn read_listed_name(typed: Str, known: Names) -> Text fails Mistake {
   if known.spellings.has(typed) { return typed }

@@ -6,6 +6,7 @@ import ./millimeters { exact }
 import ./part { Part, Pin }
 import ./pin_names { number_suffix, split_number }
 import ./schematic { Schematic }
+import ./typed_pins { write_names }
 
 pub fn write_list(schematic: Schematic) -> Text {
   parts = schematic.parts
@@ -28,11 +29,10 @@ fn part_line(part: Part) -> Text {
   if part.description.is_empty() { line } else { "{line} | {write_text(part.description)}" }
 }
 
-// As in the form, a comma stops a lone name such as "3" from being read as a count.
+// Pins that are only numbered are written as their count.
 fn pin_list(pins: [Pin]) -> Text {
   if not pins.size.any_below(i => pins[i].name != "{i + 1}") { return "{pins.size}" }
-  names = pins.map(pin => write_word(pin.name)).join(" ")
-  if names.to_int() is none { names } else { "{names}," }
+  write_names(pins.map(pin => write_word(pin.name)))
 }
 
 fn write_pin(ref: PinRef, parts: [Part]) -> Text {

@@ -1,8 +1,32 @@
-// Finds a part or a group by its name, in any case. A file can hold two names that differ only in
-// case, so the exact spelling comes first.
+// The names of parts, groups and arrangements: choosing one, and finding what has one.
 import unicode
-import ./part_entry { Mistake }
+import ./mistake { Mistake }
 
+// Returns the name without spaces round it, unless it's blank or one of those that are `taken`.
+pub fn read_name(typed: Str, taken: [Text]) -> Text fails Mistake {
+  name = unicode.trim(typed)
+  if name.is_empty() { fail Mistake { message: "Give it a name." } }
+  if taken.any(other => unicode.lower(other) == unicode.lower(name)) {
+    fail Mistake { message: "The name {name} is taken." }
+  }
+
+  name
+}
+
+// The prefix, with the lowest number that gives a new name.
+pub fn unused_name(prefix: Str, taken: [Text]) -> Text {
+  claim not taken.has(result)
+
+  var number = 1
+  while taken.any(name => name.equals_no_case_ascii("{prefix}{number}")) { number += 1 }
+  "{prefix}{number}"
+}
+
+expect read_name(" r1 ", ["R1"]) fails Mistake { message: "The name r1 is taken." }
+expect unused_name("R", ["r1", "R3"]) == "R2"
+
+// Finds a name in any case. A file can hold two names that differ only in case, so the exact
+// spelling comes first.
 pub type Names { pub readonly spellings: List<Text>, lowered: List<Text> }
   claim @lowered == @spellings.map(name => unicode.lower(name))
 

@@ -4,6 +4,9 @@ import ./pose { Pose }
 
 pub const max_pins = 144
 
+// As a field counts them, in UTF-16.
+pub const longest_part_name = 12
+
 pub type PartSize = Int where 50 <= it <= 20_000
 
 // A kind only chooses how a part is drawn, and the letter that its name usually starts with.

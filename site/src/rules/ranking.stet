@@ -1,6 +1,6 @@
 // Compares the arrangements that were kept, as they'd be with today's parts and connections.
 import ./design { Arrangement, Design }
-import ./part_entry { unused_name }
+import ./names { unused_name }
 import ./pose { Pose }
 import ./problems { problems_of }
 import ./wiring { Circuit, Effort, Thread }

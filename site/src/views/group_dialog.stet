@@ -2,7 +2,8 @@
 import text_search
 import widgets/combobox { MultiSelect, Option }
 import ../rules/groups { Group, PinRef, all_pins, regrouped }
-import ../rules/part_entry { Mistake, read_name, unused_name }
+import ../rules/mistake { Mistake }
+import ../rules/names { read_name, unused_name }
 import ../state/dialogs
 import ../state/project
 import ./controls { FormDialog }

@@ -1,11 +1,11 @@
 // The form that adds a part or changes one, with a picture that follows what's typed.
 import ../rules/landing { add_new_part }
 import ../rules/millimeters { Millimeters }
-import ../rules/part { Kind, Part, Pin, PinLayout }
-import ../rules/part_entry {
-  Rewiring, longest_part_name, read_name, read_pins, rewiring_between, unused_name, write_pins,
-}
+import ../rules/names { read_name, unused_name }
+import ../rules/part { Kind, Part, Pin, PinLayout, longest_part_name }
 import ../rules/pose { Pose }
+import ../rules/rewiring { Rewiring, rewiring_between }
+import ../rules/typed_pins { read_pins, write_pins }
 import ../state/dialogs
 import ../state/hand
 import ../state/project

@@ -39,18 +39,6 @@ test "pins that a file named, and the form couldn't have, stay connected if they
 
 expect read_pins(each("145", "-1"), []) fails Mistake { .. }
 expect read_pins(write_pins([Pin { name: "3" }]), []) == [Pin { name: "3" }]
-expect read_name(" r1 ", ["R1"]) fails Mistake { message: "The name r1 is taken." }
-expect unused_name("R", ["r1", "R3"]) == "R2"
-
-test "a connection counts as lost even if another of the part's pins is still in that group" {
-  before = ["1", "2", "3"].map(name => Pin { name, group: "GND" })
-  expect rewiring_between(before, read_pins("2 EN", before)) == Rewiring { lost: ["GND", "GND"] }
-}
-
-test "pins of one group can change places without a warning, since no pad changes" {
-  before = ["1", "2"].map(name => Pin { name, group: "GND" })
-  expect rewiring_between(before, read_pins("2 1", before)) == Rewiring {}
-}
 
 type PinName = io | gnd | led
 type PinNames = List<PinName> where it.size <= 6
