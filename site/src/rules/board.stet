@@ -1,8 +1,9 @@
 // The bare board: its outline and its screws.
-import ./geometry { Area, Length, Point, max_length }
+import ./geometry { Area, Length, Point }
+import ./limits { board_sizes, clear_sizes }
 
-pub type BoardSize = Int where 1000 <= it <= max_length
-pub type ClearSize = Int where 100 <= it <= 3000
+pub type BoardSize = Int where board_sizes.least <= it <= board_sizes.most
+pub type ClearSize = Int where clear_sizes.least <= it <= clear_sizes.most
 
 // No part belongs in the circle round a screw, on either side of the board.
 pub data Screw { x: Length, y: Length, clear_diameter: ClearSize = 600 }

@@ -1,9 +1,8 @@
 // Points, boxes and lines. Every length is a whole number of hundredths of a millimeter, so that
 // touching and overlapping are told apart exactly. The y axis points up.
+import ./limits { lengths }
 
-pub const max_length = 50_000
-
-pub type Length = Int where 0 <= it <= max_length
+pub type Length = Int where lengths.least <= it <= lengths.most
 
 pub data Point { x: Int, y: Int }
 

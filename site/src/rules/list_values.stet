@@ -2,6 +2,7 @@
 // if no form would take it.
 import unicode
 import ./geometry { Length }
+import ./limits { Limits, lengths, part_sizes }
 import ./list_text { is_one_word, quoted, read_text, read_words }
 import ./millimeters { Millimeters }
 import ./mistake { Mistake }
@@ -53,19 +54,17 @@ pub fn read_layout(field: Str) -> PinLayout fails Mistake {
 pub fn write_layout(layout: PinLayout) -> Text { layout.name.replace("_", " ") }
 
 pub fn read_size(field: Str, what: Str) -> PartSize fails Mistake {
-  if Millimeters.read(read_text(field)) is some(typed) and PartSize.of(typed.units) is some(size) {
-    return size
-  }
-
-  fail Mistake { message: "Give a {what} from 0.5 to 200 mm, as a number such as 2.54." }
+  read_length(field, what, part_sizes)
 }
 
-pub fn read_gap(field: Str) -> Length fails Mistake {
-  if Millimeters.read(read_text(field)) is some(typed) and Length.of(typed.units) is some(gap) {
-    return gap
+pub fn read_gap(field: Str) -> Length fails Mistake { read_length(field, "gap", lengths) }
+
+fn read_length(field: Str, what: Str, limits: Limits) -> Int fails Mistake {
+  if Millimeters.read(read_text(field)) is some(typed) and limits.allows(typed.units) {
+    return typed.units
   }
 
-  fail Mistake { message: "Give a gap from 0 to 500 mm, as a number such as 2.54." }
+  fail Mistake { message: "Give a {what} {limits.in_words()}, as a number such as 2.54." }
 }
 
 pub fn read_listed_pins(field: Str, was: read Part?) -> List<Pin> fails Mistake {

@@ -1,5 +1,6 @@
 // A component: its size, its pins and what they connect to. Where it sits is a separate Pose.
 import ./geometry { Area, Point }
+import ./limits { part_sizes }
 import ./pose { Pose }
 
 pub const max_pins = 144
@@ -7,7 +8,7 @@ pub const max_pins = 144
 // As a field counts them, in UTF-16.
 pub const longest_part_name = 12
 
-pub type PartSize = Int where 50 <= it <= 20_000
+pub type PartSize = Int where part_sizes.least <= it <= part_sizes.most
 
 // A kind only chooses how a part is drawn, and the letter that its name usually starts with.
 pub table Kind | label: Str  | prefix: Str {

@@ -1,7 +1,7 @@
 // The board's name, its outline and its screws.
 import icons { Icon }
 import ../rules/board { Board, Screw }
-import ../rules/geometry { max_length }
+import ../rules/limits { board_sizes, clear_sizes, up_to }
 import ../state/project
 import ./controls { LengthField, Tool }
 
@@ -26,8 +26,7 @@ pub view BoardSettings() {
         <LengthField
           label="Width"
           length={@board.width}
-          least={1000}
-          most={max_length}
+          limits={board_sizes}
           on.enter={change_board(it => it.resize(value, copy it.height))}
         />
       </label>
@@ -36,8 +35,7 @@ pub view BoardSettings() {
         <LengthField
           label="Height"
           length={@board.height}
-          least={1000}
-          most={max_length}
+          limits={board_sizes}
           on.enter={change_board(it => it.resize(copy it.width, value))}
         />
       </label>
@@ -63,7 +61,7 @@ view ScrewFields(index: Size, screw: Screw) {
       <LengthField
         label="{@name} X"
         length={screw.x}
-        most={@board.width}
+        limits={up_to(@board.width)}
         on.enter={change_board(it => it.screws[index].x = value)}
       />
     </label>
@@ -72,7 +70,7 @@ view ScrewFields(index: Size, screw: Screw) {
       <LengthField
         label="{@name} Y"
         length={screw.y}
-        most={@board.height}
+        limits={up_to(@board.height)}
         on.enter={change_board(it => it.screws[index].y = value)}
       />
     </label>
@@ -81,8 +79,7 @@ view ScrewFields(index: Size, screw: Screw) {
       <LengthField
         label="{@name} diameter"
         length={screw.clear_diameter}
-        least={100}
-        most={3000}
+        limits={clear_sizes}
         on.enter={change_board(it => it.screws[index].clear_diameter = value)}
       />
     </label>

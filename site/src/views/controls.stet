@@ -1,6 +1,7 @@
 // Small controls that several panels share.
 import widgets/dialog
 import widgets/toasts
+import ../rules/limits { Limits }
 import ../rules/millimeters { Millimeters }
 import ../state/dialogs
 import ../state/project
@@ -18,17 +19,13 @@ pub view LengthField(
   label: Str,
   whose: Str = "",
   length: Int,
-  least: Int = 0,
-  most: Int,
+  limits: Limits,
   on.enter: Int,
   ...input,
 ) {
   fn enter(typed: Millimeters) {
-    if least <= typed.units <= most { return on.enter(typed.units) }
-    toasts.show(
-      "{whose}{label} must be from {millimeters.exact(least)} to {millimeters.exact(most)} mm.",
-      kind: :warning,
-    )
+    if limits.allows(typed.units) { return on.enter(typed.units) }
+    toasts.show("{whose}{label} must be {limits.in_words()}.", kind: :warning)
   }
 
   <input

@@ -1,13 +1,15 @@
 // The parts that must stay close together.
 import icons { Icon }
 import ../rules/design { ClosePair }
+import ../rules/limits { lengths }
 import ../rules/millimeters { Millimeters }
 import ../rules/problems { gap_of }
 import ../state/dialogs
 import ../state/project
 import ./controls { FormDialog, Tool }
 
-type TypedGap = Millimeters where 0 <= it <= 500, "Give a gap from 0 to 500 mm."
+// For any other, the field says "This isn't valid.", and the form can't be saved.
+type TypedGap = Millimeters where lengths.allows(it.units)
 
 pub view PairList() {
   live pairs = project.design.close_pairs

@@ -1,5 +1,6 @@
 // The form that adds a part or changes one, with a picture that follows what's typed.
 import ../rules/landing { add_new_part }
+import ../rules/limits { part_sizes }
 import ../rules/millimeters { Millimeters }
 import ../rules/names { read_name, unused_name }
 import ../rules/part { Kind, Part, Pin, PinLayout, longest_part_name }
@@ -12,7 +13,8 @@ import ../state/project
 import ./controls { FormDialog }
 import ./footprint { Footprint }
 
-type TypedSize = Millimeters where 0.5 <= it <= 200, "Give a size from 0.5 to 200 mm."
+// For any other, the field says "This isn't valid.", and the form can't be saved.
+type TypedSize = Millimeters where part_sizes.allows(it.units)
 
 const new_part = Part {
   name: "",

@@ -1,6 +1,7 @@
 // The controls for the selected part.
 import icons { Icon }
 import ../rules/geometry { Point }
+import ../rules/limits { up_to }
 import ../rules/part { Part }
 import ../rules/pose { Pose }
 import ../state/hand
@@ -52,7 +53,7 @@ view Controls(part: Part, pose: Pose) {
       label="X"
       whose={@whose}
       length={pose.x}
-      most={@board.width}
+      limits={up_to(@board.width)}
       disabled={part.is_pinned}
       on.enter={hand.set_center(Point { x: value, y: pose.y })}
     />
@@ -61,7 +62,7 @@ view Controls(part: Part, pose: Pose) {
       label="Y"
       whose={@whose}
       length={pose.y}
-      most={@board.height}
+      limits={up_to(@board.height)}
       disabled={part.is_pinned}
       on.enter={hand.set_center(Point { x: pose.x, y: value })}
     />
