@@ -2,12 +2,12 @@
 import random
 import test_tabs { BrowserTab, css, open_tab, wait }
 import ./page_helpers { drag, enter, hold, open_with, point_at, stored_design, threads }
+import ./rules/arrangement { gap_of }
 import ./rules/design { Design }
 import ./rules/examples { weather_badge }
 import ./rules/fixtures { crossed_design, two_pin_part }
 import ./rules/millimeters
 import ./rules/pose { Pose }
-import ./rules/problems { gap_of }
 
 with test_tabs
 

@@ -1,10 +1,10 @@
 // The suggestions' cards: what each says and previews, and what taking it does.
 import test_tabs { BrowserTab, css, wait }
 import ./page_helpers { effort, figures, open_crossed, open_with, stored_design, threads }
+import ./rules/arrangement { gap_of }
 import ./rules/design { Design }
 import ./rules/fixtures { crossed_design, stranded_row }
 import ./rules/pose { Pose }
-import ./rules/problems { gap_of }
 import ./rules/proposal { Tactic }
 
 with test_tabs

@@ -3,12 +3,12 @@ import test_tabs { BrowserTab, css, open_tab, wait }
 import ./page_helpers {
   effort, figures, open_with, point_at, stored_design, untangle, untangled_notice,
 }
+import ./rules/arrangement { gap_of }
 import ./rules/board { Screw }
 import ./rules/design { Design }
 import ./rules/examples { weather_badge }
 import ./rules/fixtures { crossed_design, socket_and_chip, stranded_row }
 import ./rules/pose { Pose }
-import ./rules/problems { gap_of }
 
 with test_tabs
 

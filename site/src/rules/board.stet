@@ -18,6 +18,11 @@ pub data Board { name: Text, width: BoardSize, height: BoardSize, screws: List<S
 
 pub fn Board.holds(self, area: Area) -> Bool { area.is_within(@width, @height) }
 
+// Whether the area is on the board and clear of every screw. Other parts may still be in the way.
+pub fn Board.admits(self, area: Area) -> Bool {
+  @holds(area) and not @screws.any(screw => screw.is_blocked_by(area))
+}
+
 // The nearest center at which the area is on the board. One that's too large for that is centered.
 pub fn Board.pull_inside(self, area: Area) -> (Length, Length) {
   (fit(area.center.x, area.width, @width), fit(area.center.y, area.height, @height))

@@ -1,12 +1,11 @@
 // Where a new part lands.
+import ./arrangement { area_of, with_pinned_parts_in_place }
 import ./board { Board, Screw }
 import ./design { Design }
 import ./geometry { Area, Length, squared_distance }
 import ./outline { Outline, are_apart, is_clear_of, is_on_board, outline_of }
 import ./part { Part }
 import ./pose { Pose }
-import ./problems { area_of }
-import ./ranking { with_pinned_parts_in_place }
 
 const fine_spacing = 50
 
@@ -141,9 +140,7 @@ fn is_clear_of_all(taken: [Area], board: Board, part: Part, pose: Pose) -> Bool 
   claim if is_unturned_on_top(pose) { result == fits(taken, board, part, pose) }
 
   area = part.area(pose)
-  board.holds(area)
-    and not board.screws.any(screw => screw.is_blocked_by(area))
-    and not taken.any(other => area.overlaps(other))
+  board.admits(area) and not taken.any(other => area.overlaps(other))
 }
 
 // A coarse grid is quick, and nearly always has a spot.

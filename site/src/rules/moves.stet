@@ -1,9 +1,9 @@
 // Proposes moves of a part or a cluster, to spots all over the board and to those beside its
 // partners. A spot is where the first part's center goes.
+import ./arrangement { area_of, squared_allowance_of, squared_limit_of }
 import ./design { Design }
 import ./geometry { Area, Point }
 import ./pose { Pose, Turn }
-import ./problems { area_of }
 import ./proposal { Proposal, Step }
 import ./room { best_room, least_room }
 import ./spots { Zone, grid_spots, snug_spots, thinned }
@@ -80,11 +80,9 @@ fn ties_of(design: Design, piece: [Member]) -> List<Tie> {
       partner = pair.partner_of(member.part) else continue
       if piece.any(it => it.part == partner) { continue }
       fixed = area_of(design, design.poses, partner)
-      limit = 4 * pair.max_gap * pair.max_gap
-      now = area_of(design, design.poses, member.part).squared_gap_to(fixed)
       ties.push(Tie {
-        met: Zone.near(fixed, member.area, limit),
-        kept: Zone.near(fixed, member.area, max(limit, now)),
+        met: Zone.near(fixed, member.area, squared_limit_of(pair)),
+        kept: Zone.near(fixed, member.area, squared_allowance_of(design, pair)),
       })
     }
   }

@@ -1,12 +1,13 @@
 // Moves have to be found wherever there's plainly room for them.
 import random
+import ./arrangement { area_of }
 import ./board { BoardSize, Screw }
 import ./design { Design }
 import ./fixtures { socket_and_chip, square_part }
 import ./geometry { Length }
 import ./part { Part }
 import ./pose { Pose }
-import ./problems { area_of, problems_of }
+import ./problems { problems_of }
 import ./proposal { Tactic }
 import ./search { Search }
 

@@ -2,6 +2,7 @@
 // another. The claims about suggestions and problems use these words, so they must call none of the
 // code that they judge, such as `Part.area` or `Screw.is_blocked_by`.
 import ./board { Board, Screw }
+import ./design { ClosePair, Design }
 import ./geometry { Point }
 import ./part { Part }
 import ./pose { Pose, cosine, sine }
@@ -46,6 +47,14 @@ pub spec fn squared_gap(one: Outline, other: Outline) -> Int {
   across = max(0, max(one.left - other.right, other.left - one.right))
   up = max(0, max(one.bottom - other.top, other.bottom - one.top))
   across * across + up * up
+}
+
+// The claims' own `squared_gap_in`, so that a slip in that can't change them too.
+pub spec fn squared_gap_of(design: Design, poses: [Pose], pair: ClosePair) -> Int {
+  squared_gap(
+    outline_of(design.parts[pair.first], poses[pair.first]),
+    outline_of(design.parts[pair.second], poses[pair.second]),
+  )
 }
 
 spec fn encloses(outline: Outline, point: Point) -> Bool {

@@ -1,12 +1,11 @@
 // Moves by hand that take a part's close partners along.
+import ./arrangement { area_of }
 import ./board { Board }
 import ./clusters { cluster_of, is_cut_off_with }
 import ./design { Design }
 import ./geometry { Area, Length, Point }
 import ./outline { Outline, outline_of }
-import ./pose { Pose }
-import ./problems { area_of }
-import ./proposal { seen_from }
+import ./pose { Pose, seen_from }
 
 // The part and all that go along with it. A pinned part goes nowhere, and takes nothing.
 fn party_of(design: Design, part: Size) -> List<Size> {

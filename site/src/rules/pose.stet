@@ -56,6 +56,18 @@ pub fn Pose.offset_from(self, pivot: Pose, quarters: Int) -> Point {
   Pose { x: 0, y: 0 }.turned(quarters).place(Point { x: @x - pivot.x, y: @y - pivot.y })
 }
 
+// A pose as it's seen from a part that faces along its own x axis: how far ahead it is, how far to
+// the left, how it's turned and its side.
+pub spec fn seen_from(origin: Pose, pose: Pose) -> (Int, Int, Int, Side) {
+  (across, up) = (pose.x - origin.x, pose.y - origin.y)
+  (
+    across * cosine(origin.turn) + up * sine(origin.turn),
+    up * cosine(origin.turn) - across * sine(origin.turn),
+    (pose.turn.degrees - origin.turn.degrees + 360) % 360,
+    pose.side,
+  )
+}
+
 test "a pin goes round counterclockwise, and is mirrored on the bottom" {
   (pose, pin) = (Pose { x: 100, y: 200 }, Point { x: 30, y: 10 })
   expect pose.place(pin) == Point { x: 130, y: 210 }

@@ -1,26 +1,11 @@
 // What's wrong with an arrangement. By hand a part can go anywhere, and these say what to mend.
+import ./arrangement { area_of, gap_of }
 import ./design { ClosePair, Design }
-import ./geometry { Area }
 import ./millimeters
-import ./outline { are_apart, is_clear_of, is_on_board, outline_of, squared_gap }
+import ./outline { are_apart, is_clear_of, is_on_board, outline_of, squared_gap_of }
 import ./pose { Pose }
 
 pub type Problem = overlap(Size, Size) | by_screw(Size) | off_board(Size) | too_far(ClosePair)
-
-pub fn area_of(design: Design, poses: [Pose], part: Size) -> Area {
-  design.parts[part].area(poses[part])
-}
-
-pub fn gap_of(design: Design, poses: [Pose], pair: ClosePair) -> Int {
-  area_of(design, poses, pair.first).gap_to(area_of(design, poses, pair.second))
-}
-
-pub spec fn squared_gap_of(design: Design, poses: [Pose], pair: ClosePair) -> Int {
-  squared_gap(
-    outline_of(design.parts[pair.first], poses[pair.first]),
-    outline_of(design.parts[pair.second], poses[pair.second]),
-  )
-}
 
 pub spec fn has_problem(design: Design, poses: [Pose], problem: Problem) -> Bool {
   parts = design.parts

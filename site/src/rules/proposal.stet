@@ -2,7 +2,7 @@
 import ./geometry { Point, Segment }
 import ./outline { Outline, outline_of, squared_gap }
 import ./part { Part }
-import ./pose { Pose, Side, cosine, sine }
+import ./pose { Pose, Side, seen_from }
 
 pub table Tactic | label: Str {
   turn           | "Turns"
@@ -103,18 +103,6 @@ spec fn is_moved(was: Pose, now: Pose, way: Segment, turns: Bool) -> Bool {
     and (way.to.x, way.to.y) == (now.x, now.y)
     and now.side == was.side
     and turns == (now.turn != was.turn)
-}
-
-// A pose as it's seen from a part that faces along its own x axis: how far ahead it is, how far to
-// the left, how it's turned and its side.
-pub spec fn seen_from(origin: Pose, pose: Pose) -> (Int, Int, Int, Side) {
-  (across, up) = (pose.x - origin.x, pose.y - origin.y)
-  (
-    across * cosine(origin.turn) + up * sine(origin.turn),
-    up * cosine(origin.turn) - across * sine(origin.turn),
-    (pose.turn.degrees - origin.turn.degrees + 360) % 360,
-    pose.side,
-  )
 }
 
 // Moving a cluster changes no gap between two of its parts, whatever their sizes.

@@ -1,4 +1,5 @@
 // Compares the arrangements that were kept, as they'd be with today's parts and connections.
+import ./arrangement { with_pinned_parts_in_place }
 import ./design { Arrangement, Design }
 import ./names { unused_name }
 import ./pose { Pose }
@@ -50,14 +51,6 @@ pub fn rank_kept(design: Design) -> List<Standing> {
   })
 
   standings.sorted_by(it => (it.problem_count, it.effort.total()))
-}
-
-pub fn with_pinned_parts_in_place(design: Design, poses: [Pose]) -> List<Pose> {
-  List.filled_by(poses.size, i => if design.parts[i].is_pinned {
-    design.poses[i]
-  } else {
-    poses[i]
-  })
 }
 
 pub spec fn has_distinct_names(kept: [Arrangement]) -> Bool {

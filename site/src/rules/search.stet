@@ -1,11 +1,12 @@
 // Looks for a better place for one part or cluster at a time. Many proposals are ranked by a quick
 // estimate, and only the most promising are threaded and measured in full.
+import ./arrangement { area_of, gap_of }
 import ./clusters { cluster_of }
 import ./design { ClosePair, Design }
 import ./geometry { Point, distance, squared_distance }
 import ./moves { moves_of }
 import ./pose { Pose, Turn }
-import ./problems { area_of, gap_of, problems_of }
+import ./problems { problems_of }
 import ./proposal { Proposal, Step, Tactic }
 import ./room { least_room, usual_room }
 import ./suggestion { Gain, Suggestion }
@@ -146,15 +147,13 @@ fn Search.pairs_mended(self, proposal: Proposal, poses: [Pose]) -> Int? {
 fn Search.has_room(self, proposal: Proposal, poses: [Pose], part: Size) -> Bool {
   area = area_of(@design, poses, part)
   padded = area.grown_by(usual_room)
-  @design.board.holds(area)
-    and not @design.board.screws.any(screw => screw.is_blocked_by(area))
-    and poses.size.all_below(other => {
-      if other == part or poses[other].side != poses[part].side { return true }
-      neighbor = area_of(@design, poses, other)
-      not padded.overlaps(neighbor)
-        or not area.grown_by(least_room(@design, part, other)).overlaps(neighbor)
-        or @is_no_tighter(proposal, poses, part, other)
-    })
+  @design.board.admits(area) and poses.size.all_below(other => {
+    if other == part or poses[other].side != poses[part].side { return true }
+    neighbor = area_of(@design, poses, other)
+    not padded.overlaps(neighbor)
+      or not area.grown_by(least_room(@design, part, other)).overlaps(neighbor)
+      or @is_no_tighter(proposal, poses, part, other)
+  })
 }
 
 // Whether a turn, a swap or moving both leaves these two at least as far apart as the parts in

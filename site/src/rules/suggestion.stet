@@ -1,9 +1,10 @@
 // Suggestions, and the check that decides which are allowed. The search may propose anything, but
 // only this file can make a Suggestion or carry one out.
+import ./arrangement { area_of, squared_allowance_of, squared_gap_in }
 import ./design { ClosePair, Design }
-import ./outline { are_apart, is_clear_of, is_on_board, outline_of }
+import ./outline { are_apart, is_clear_of, is_on_board, outline_of, squared_gap_of }
 import ./pose { Pose }
-import ./problems { Problem, area_of, has_problem, squared_gap_of }
+import ./problems { Problem, has_problem }
 import ./proposal { Proposal, Summary, is_as_named, leads_to, tells_all }
 
 // How many problems go, how much nearer close pairs come to their limits, and the effort that's
@@ -36,7 +37,8 @@ spec fn is_welcome(design: Design, poses: [Pose], part: Size) -> Bool {
     }
 }
 
-// The pair ends up within its limit, or if it was past that already, no further apart.
+// The pair ends up within its limit, or if it was past that already, no further apart. An
+// outline's lengths are doubled, so the limit's square counts four times.
 spec fn is_respected(design: Design, poses: [Pose], pair: ClosePair) -> Bool {
   squared_gap_of(design, poses, pair)
     <= max(4 * pair.max_gap * pair.max_gap, squared_gap_of(design, design.poses, pair))
@@ -121,11 +123,7 @@ fn respects(design: Design, poses: [Pose], pair: ClosePair) -> Bool {
   require pair.first < pair.second < poses.size and poses.size == design.parts.size
   claim result == is_respected(design, poses, pair)
 
-  (first, second) = (pair.first, pair.second)
-  before =
-    area_of(design, design.poses, first).squared_gap_to(area_of(design, design.poses, second))
-  after = area_of(design, poses, first).squared_gap_to(area_of(design, poses, second))
-  after <= max(4 * pair.max_gap * pair.max_gap, before)
+  squared_gap_in(design, poses, pair) <= squared_allowance_of(design, pair)
 }
 
 fn may_go(design: Design, poses: [Pose], part: Size) -> Bool {
@@ -133,8 +131,7 @@ fn may_go(design: Design, poses: [Pose], part: Size) -> Bool {
   claim result == is_welcome(design, poses, part)
 
   area = area_of(design, poses, part)
-  if design.parts[part].is_pinned or not design.board.holds(area) { return false }
-  if design.board.screws.any(screw => screw.is_blocked_by(area)) { return false }
+  if design.parts[part].is_pinned or not design.board.admits(area) { return false }
   for other in 0..poses.size {
     if other == part or poses[other].side != poses[part].side { continue }
     if area.overlaps(area_of(design, poses, other)) { return false }

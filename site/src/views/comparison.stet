@@ -1,7 +1,7 @@
 // Arrangements side by side, to see which will be easiest to wire.
 import icons { Icon }
+import ../rules/arrangement { area_of }
 import ../rules/millimeters
-import ../rules/problems { area_of }
 import ../rules/ranking { Standing, keep_arrangement, rank_kept, restore }
 import ../state/motion
 import ../state/project

@@ -1,7 +1,7 @@
 // What's drawn over the parts: their threads and names, warnings, and a suggestion's preview.
+import ../rules/arrangement { area_of }
 import ../rules/geometry { Area }
 import ../rules/pose { Pose }
-import ../rules/problems { area_of }
 import ../rules/wiring { Thread }
 import ../state/advisor
 import ../state/hand

@@ -1,9 +1,9 @@
 // The parts that must stay close together.
 import icons { Icon }
+import ../rules/arrangement { gap_of }
 import ../rules/design { ClosePair }
 import ../rules/limits { lengths }
 import ../rules/millimeters { Millimeters }
-import ../rules/problems { gap_of }
 import ../state/dialogs
 import ../state/project
 import ./controls { FormDialog, Tool }
