@@ -7,36 +7,16 @@ import ./outline { Outline, are_apart, is_clear_of, is_on_board, outline_of }
 import ./part { Part }
 import ./pose { Pose }
 
+part proofs/landing
+
+// The finest grid that's tried. The claims have their own copy, in `promised_spacing`.
 const fine_spacing = 50
 
-// The part would cause no overlap, overhang or blocked screw at `pose`, if the others were arranged
-// so. Those that are pinned count where they are now.
-spec fn is_free_spot(design: Design, arranged: [Pose], part: Part, pose: Pose) -> Bool {
-  outline = outline_of(part, pose)
-  is_on_board(outline, design.board)
-    and (every screw in design.board.screws { is_clear_of(outline, screw) })
-    and every i, other in design.parts {
-      at = if other.is_pinned { design.poses[i] } else { arranged[i] }
-      at.side != pose.side or are_apart(outline, outline_of(other, at))
-    }
-}
+// The coarse grid has at most this many steps along the board's longer side.
+const coarse_steps = 60
 
-spec fn is_unturned_on_top(pose: Pose) -> Bool { pose.turn == :upright and pose.side == :top }
-
-spec fn is_on_fine_grid(spot: Pose) -> Bool {
-  is_unturned_on_top(spot) and spot.x % 50 == 0 and spot.y % 50 == 0
-}
-
-// It's free, unless it's the middle and no center on the 0.5 mm grid is.
-spec fn is_good_landing(design: Design, arranged: [Pose], part: Part, pose: Pose) -> Bool {
-  is_middle = pose.x == design.board.width / 2 and pose.y == design.board.height / 2
-  is_full = every spot: Pose {
-    if is_on_fine_grid(spot) { not is_free_spot(design, arranged, part, spot) }
-  }
-
-  is_unturned_on_top(pose)
-    and (is_free_spot(design, arranged, part, pose) or (is_middle and is_full))
-}
+// The spots that one try looks at. The coarse grid is quick, and nearly always has a free one.
+type Spots = coarse_grid | middle | fine_grid
 
 // Finds the part a place on the board, and one in each kept arrangement. Its name has to be new.
 pub fn add_new_part(edit design: Design, part: Part) {
@@ -62,45 +42,50 @@ pub fn add_new_part(edit design: Design, part: Part) {
   design.add_part(part, pose, kept_poses)
 }
 
-// A free spot near the middle of the board, or the middle itself if there's none. A part on the
-// bottom isn't in the way, but the new one is easier to see if it keeps off those too.
+// The tries, in the order that README.md gives. A part on the bottom isn't in the way, but the new
+// one is easier to see if it keeps off those too.
 fn free_pose(design: Design, arranged: [Pose], part: Part) -> Pose {
   require arranged.size == design.parts.size
   claim is_good_landing(design, arranged, part, result)
 
   board = design.board
   poses = with_pinned_parts_in_place(design, arranged)
-  all = List.filled_by(poses.size, i => area_of(design, poses, i))
-  if spot_clear_of(all, board, part) is some(spot) { return spot }
+  on_either_side = List.filled_by(poses.size, i => area_of(design, poses, i))
+  if first_free([:coarse_grid, :middle, :fine_grid], on_either_side, board, part) is some(spot) {
+    return spot
+  }
+
+  // With no part on the bottom, the same tries would only fail again, and the fine grid is slow.
   on_top = areas_on_top(design, arranged)
+  if on_top != on_either_side
+      and first_free([:middle, :coarse_grid, :fine_grid], on_top, board, part) is some(spot) {
+    return spot
+  }
+
+  middle_of(board)
+}
+
+// The first try that has a free spot gives the one that's nearest the middle.
+fn first_free(tries: [Spots], taken: [Area], board: Board, part: Part) -> Pose? {
+  claim if result is some(spot) { fits(taken, board, part, spot) }
+  claim if result is none and tries.has(:fine_grid) { not fits_on_fine_grid(taken, board, part) }
+
   middle = middle_of(board)
-  if on_top == all or is_clear_of_all(on_top, board, part, middle) { return middle }
-  spot_clear_of(on_top, board, part) else middle
+  coarse_spacing = (max(board.width, board.height) / coarse_steps).round_up(fine_spacing)
+  for spots in tries {
+    found = match spots {
+      :coarse_grid => nearest_on_grid(taken, board, part, coarse_spacing)
+      :middle => if is_clear_of_all(taken, board, part, middle) { some(middle) } else { none }
+      :fine_grid => nearest_on_grid(taken, board, part, fine_spacing)
+    }
+
+    if found is not none { return found }
+  }
+
+  none
 }
 
 fn middle_of(board: Board) -> Pose { Pose { x: board.width / 2, y: board.height / 2 } }
-
-spec fn outline_round(area: Area) -> Outline {
-  (x, y) = (2 * area.center.x, 2 * area.center.y)
-  Outline {
-    left: x - area.width,
-    right: x + area.width,
-    bottom: y - area.height,
-    top: y + area.height,
-  }
-}
-
-spec fn fits(taken: [Area], board: Board, part: Part, spot: Pose) -> Bool {
-  outline = outline_of(part, spot)
-  is_unturned_on_top(spot)
-    and is_on_board(outline, board)
-    and (every screw in board.screws { is_clear_of(outline, screw) })
-    and every area in taken { are_apart(outline, outline_round(area)) }
-}
-
-spec fn has_room(taken: [Area], board: Board, part: Part) -> Bool {
-  any spot: Pose { is_on_fine_grid(spot) and fits(taken, board, part, spot) }
-}
 
 fn areas_on_top(design: Design, arranged: [Pose]) -> List<Area> {
   require arranged.size == design.parts.size
@@ -143,30 +128,16 @@ fn is_clear_of_all(taken: [Area], board: Board, part: Part, pose: Pose) -> Bool 
   board.admits(area) and not taken.any(other => area.overlaps(other))
 }
 
-// A coarse grid is quick, and nearly always has a spot.
-fn spot_clear_of(taken: [Area], board: Board, part: Part) -> Pose? {
-  claim if result is some(spot) {
-    fits(taken, board, part, spot)
-  } else {
-    not has_room(taken, board, part)
-  }
-
-  coarse_spacing = (max(board.width, board.height) / 60).round_up(fine_spacing)
-  if nearest_on_grid(taken, board, part, coarse_spacing) is some(spot) { return spot }
-  if is_clear_of_all(taken, board, part, middle_of(board)) { return middle_of(board) }
-  nearest_on_grid(taken, board, part, fine_spacing)
-}
-
 fn nearest_on_grid(taken: [Area], board: Board, part: Part, spacing: Int) -> Pose? {
   claim if result is some(spot) { fits(taken, board, part, spot) }
-  claim if result is none and spacing == fine_spacing { not has_room(taken, board, part) }
+  claim if result is none and spacing == fine_spacing { not fits_on_fine_grid(taken, board, part) }
 
   var free = List<Pose>()
   var x = ((part.width + 1) / 2).round_up(spacing)
   while 2 * x + part.width <= 2 * board.width {
     invariant every spot in free { fits(taken, board, part, spot) }
     invariant if free.is_empty() and spacing == fine_spacing {
-      x % 50 == 0 and every spot: Pose {
+      x % fine_spacing == 0 and every spot: Pose {
         if is_on_fine_grid(spot) and spot.x < x { not fits(taken, board, part, spot) }
       }
     }
@@ -217,16 +188,4 @@ fn free_in_column(taken: [Area], board: Board, part: Part, x: Length, spacing: I
   }
 
   free
-}
-
-// A part that goes up comes no further from a screw until its bottom edge has passed that.
-proof fn screw_stays_in_the_way(part: Part, from: Pose, screw: Screw) {
-  require is_unturned_on_top(from) and not is_clear_of(outline_of(part, from), screw)
-  claim every spot: Pose {
-    if is_unturned_on_top(spot)
-        and spot.x == from.x
-        and from.y <= spot.y <= screw.y + part.height / 2 {
-      not is_clear_of(outline_of(part, spot), screw)
-    }
-  }
 }
