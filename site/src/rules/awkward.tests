@@ -1,5 +1,5 @@
 // Designs for generated tests, whose names are made of the characters that the list could misread.
-import ./design { Design }
+import ./design { Design, Places }
 import ./examples
 import ./geometry { Length }
 import ./part { Kind, Part, PartSize, Pin, PinLayout }
@@ -68,7 +68,7 @@ pub fn design_from(sketch: Sketch) -> Design {
       is_pinned: it.is_pinned,
     }
 
-    design.add_part(part, it.pose, [it.kept_pose])
+    design.add_part_at(part, Places { on_board: it.pose, kept: [it.kept_pose] })
   }
 
   count = design.parts.size

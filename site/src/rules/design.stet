@@ -46,21 +46,33 @@ pub fn Design.place(edit self, part: Size, pose: Pose) {
   if not @parts[part].is_pinned { @poses[part] = pose }
 }
 
-// The name has to be new. The part needs a pose in each arrangement that was kept earlier, too.
-pub fn Design.add_part(edit self, part: Part, pose: Pose, kept_poses: [Pose] = []) {
-  require kept_poses.size == @kept.size
-  claim @parts == old @parts + [part] and @poses == old @poses + [pose]
+// Where one part is: on the board, and in each of the kept arrangements.
+pub data Places { on_board: Pose, kept: List<Pose> }
+
+pub fn Design.places_of(self, part: Size) -> Places {
+  Places { on_board: @poses[part], kept: @kept.map(it => it.poses[part]) }
+}
+
+// The name has to be new.
+pub fn Design.add_part_at(edit self, part: Part, places: Places) {
+  require places.kept.size == @kept.size
+  claim @parts == old @parts + [part] and @poses == old @poses + [places.on_board]
   claim @board == old @board and @close_pairs == old @close_pairs
   claim @kept.size == old @kept.size and every k, was in old @kept {
-    @kept[k].name == was.name and @kept[k].poses == was.poses + [kept_poses[k]]
+    @kept[k].name == was.name and @kept[k].poses == was.poses + [places.kept[k]]
   }
 
   kept = List.filled_by(@kept.size, k => {
-    Arrangement { name: @kept[k].name, poses: @kept[k].poses + [kept_poses[k]] }
+    Arrangement { name: @kept[k].name, poses: @kept[k].poses + [places.kept[k]] }
   })
 
   // allow(slow-guard): This runs once for each edit.
-  self = Design { ..self, parts: @parts + [part], poses: @poses + [pose], kept }
+  self = Design { ..self, parts: @parts + [part], poses: @poses + [places.on_board], kept }
+}
+
+// Adds it at the same pose on the board and in any kept arrangement.
+pub fn Design.add_part(edit self, part: Part, pose: Pose) {
+  @add_part_at(part, Places { on_board: pose, kept: List.filled(@kept.size, pose) })
 }
 
 // There have to be as many as before.

@@ -1,4 +1,4 @@
-import ./fixtures { crossed_design }
+import ./fixtures { crossed_design, two_pin_part }
 
 test "removing a part drops its pairs, and keeps the others' pairs and poses" {
   var design = crossed_design()
@@ -24,4 +24,12 @@ test "a saved design is read back, unless its lists disagree" {
   expect json.try_decode<Design>(saved) == crossed_design()
   expect json.try_decode<Design>(saved.replace(`"R2"`, `"R1"`)) is none
   expect json.try_decode<Design>(saved.replace(`"poses":[`, `"poses":[{"x":1,"y":1},`)) is none
+}
+
+test "a part that's added at one pose has it in the kept arrangements too" {
+  var design = crossed_design()
+  design.kept.push(Arrangement { name: "Try 1", poses: design.poses })
+  pose = Pose { x: 2000, y: 2000 }
+  design.add_part(two_pin_part("R3", none, none), pose)
+  expect design.places_of(3) == Places { on_board: pose, kept: [pose] }
 }

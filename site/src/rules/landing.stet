@@ -1,7 +1,7 @@
 // Where a new part lands.
 import ./arrangement { area_of, with_pinned_parts_in_place }
 import ./board { Board, Screw }
-import ./design { Design }
+import ./design { Design, Places }
 import ./geometry { Area, Length, squared_distance }
 import ./outline { Outline, are_apart, is_clear_of, is_on_board, outline_of }
 import ./part { Part }
@@ -39,7 +39,7 @@ pub fn add_new_part(edit design: Design, part: Part) {
     if is_free { pose } else { free_pose(design, kept.poses, part) }
   })
 
-  design.add_part(part, pose, kept_poses)
+  design.add_part_at(part, Places { on_board: pose, kept: kept_poses })
 }
 
 // The tries, in the order that README.md gives. A part on the bottom isn't in the way, but the new

@@ -1,11 +1,10 @@
 // A circuit apart from its board: what a list says, and how a design takes it up.
 import unicode
-import ./design { Arrangement, ClosePair, Design }
+import ./design { Arrangement, ClosePair, Design, Places }
 import ./groups { groups_of }
 import ./landing { add_new_part }
 import ./names { Names }
 import ./part { Part }
-import ./pose { Pose }
 
 pub data Schematic { parts: List<Part>, close_pairs: List<ClosePair> }
 
@@ -61,46 +60,42 @@ pub fn with_schematic(take design: Design, listed: Schematic) -> Design {
     Part { ..listed.parts[i], is_pinned: origins[i] is some(was) and design.parts[was].is_pinned }
   })
 
-  landed = with_new_parts_last(design, parts, origins)
-  poses = in_listed_order(origins, design.poses, landed.poses)
+  places = places_for(design, parts, origins)
+  poses = places.map(it => it.on_board)
   kept = List.filled_by(design.kept.size, k => Arrangement {
     name: design.kept[k].name,
-    poses: in_listed_order(origins, design.kept[k].poses, landed.kept[k].poses),
+    poses: places.map(it => it.kept[k]),
   })
 
   // allow(slow-guard): This runs once for each edit.
   Design { board: design.board, parts, poses, close_pairs: listed.close_pairs, kept }
 }
 
-// A new part keeps clear of all those that stay, at their new sizes, and of the new ones before it.
-fn with_new_parts_last(design: Design, parts: [Part], origins: [Size?]) -> Design {
+// A part that stays keeps its places. A new one keeps clear of all those that stay, at their new
+// sizes, and of the new ones before it.
+fn places_for(design: Design, parts: [Part], origins: [Size?]) -> List<Places> {
+  claim result.size == origins.size and every i, origin in origins {
+    if origin is some(was) {
+      result[i].on_board == design.poses.get(was)
+        and every k, kept in design.kept { result[i].kept.get(k) == kept.poses.get(was) }
+    }
+  }
+
   kept = design.kept.map(it => Arrangement { name: it.name, poses: [] })
   var so_far = Design { board: design.board, kept }
   for i, origin in origins {
-    was = origin else continue
-    so_far.add_part(parts[i], design.poses[was], design.kept.map(it => it.poses[was]))
+    if origin is some(was) { so_far.add_part_at(parts[i], design.places_of(was)) }
   }
 
+  var places = List<Places>()
   for i, origin in origins {
-    if origin is none { add_new_part(edit so_far, parts[i]) }
+    if origin is some(was) {
+      places.push(design.places_of(was))
+    } else {
+      add_new_part(edit so_far, parts[i])
+      places.push(so_far.places_of(so_far.parts.size - 1))
+    }
   }
 
-  so_far
-}
-
-// A part that stays has its pose from `before`, and the new ones have theirs from the end of
-// `landed`.
-fn in_listed_order(origins: [Size?], before: [Pose], landed: [Pose]) -> List<Pose> {
-  claim result.size == origins.size and every i, origin in origins {
-    if origin is some(was) { result[i] == before.get(was) }
-  }
-
-  var poses = List<Pose>()
-  var next_new = origins.count(origin => origin is not none)
-  for origin in origins {
-    poses.push(if origin is some(was) { before[was] } else { landed[next_new] })
-    if origin is none { next_new += 1 }
-  }
-
-  poses
+  places
 }

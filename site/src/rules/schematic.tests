@@ -1,5 +1,6 @@
 import ./examples
 import ./fixtures { crossed_design, two_pin_part }
+import ./pose { Pose }
 import ./ranking { keep_arrangement }
 
 test "a part that stays keeps its pose, its pinning and its kept places, whatever else changes" {
