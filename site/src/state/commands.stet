@@ -40,10 +40,10 @@ pub live available = all.filter(it => hand.selected is not none or it.id is not 
 pub fn run(chosen: Action) {
   if chosen is :undo | :redo { motion.glide() }
   match chosen {
-    :turn(quarters) => hand.turn(quarters)
-    :flip => hand.flip()
+    :turn(quarters) => hand.move_selected(:turn(quarters))
+    :flip => hand.move_selected(:flip)
     :pin => hand.toggle_pinned()
-    :nudge(across, up) => hand.nudge(across, up)
+    :nudge(across, up) => hand.move_selected(:nudge(across, up))
     :type_position => hand.type_position()
     :bring_partners => hand.toggle_partners()
     :let_go => if hand.is_dragging { hand.cancel_drag() } else { hand.select(none) }

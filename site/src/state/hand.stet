@@ -1,17 +1,13 @@
-// What the engineer has selected or is dragging, and the moves that she makes by hand.
+// What the engineer has selected or is dragging, and the moves that she asks for. Where those take
+// a part is in rules/by_hand.stet.
 import widgets/toasts
+import ../rules/by_hand { Drag, Move, drag_screw, move_alone, move_with_partners }
 import ../rules/design { Design }
-import ../rules/geometry { Area, Point }
-import ../rules/partners { partners_of, slide, swing }
+import ../rules/geometry { Point }
+import ../rules/partners { partners_of }
 import ../rules/pose { Pose }
 import ./motion
 import ./project
-
-// Dragged things snap to this grid, and an arrow key moves a part this far.
-pub const grid = 50
-
-// A pointer that travels less than this while it's down has only clicked.
-const tremor_pixels = 4.0
 
 pub type Piece = part(Size) | screw(Size)
 
@@ -25,7 +21,8 @@ data Grip {
   seen_at: Point,
   partners: List<Size>,
 
-  // Partners slide from these, so that one that began over an edge can go back to where it was.
+  // Each move of the pointer starts from these, so that a partner that began over an edge can go
+  // back to where it was.
   poses: List<Pose>,
 }
 
@@ -81,59 +78,15 @@ pub fn grab(piece: Piece, pointer: Int, pressed_at: Point) {
 pub fn drag(pointer: Int, to: Point, pixel: F64) {
   held = copy (@grip else return)
   if held.pointer != pointer { return }
-  tremor = max(F64(grid / 2), tremor_pixels * pixel)
-  (across, up) =
-    (steadied(to.x - held.pressed_at.x, tremor), steadied(to.y - held.pressed_at.y, tremor))
-  is_click = across == 0 and up == 0
-  wanted = if is_click {
-    held.center
-  } else {
-    Point { x: snap(held.seen_at.x, across), y: snap(held.seen_at.y, up) }
-  }
-
-  project.continue_gesture(design => {
-    if held.piece is :part(part) and not held.partners.is_empty() {
+  travel = Point { x: to.x - held.pressed_at.x, y: to.y - held.pressed_at.y }
+  wanted = Drag(held.center, held.seen_at, travel, pixel)
+  project.continue_gesture(design => match held.piece {
+    :screw(screw) => drag_screw(edit design, screw, wanted)
+    :part(part) => {
       design.poses = held.poses
-      slide(edit design, part, wanted)
-    } else {
-      center = if is_click { wanted } else { pulled_inside(design, held.piece, wanted) }
-      carry(edit design, held.piece, center)
+      move_part(edit design, part, held.partners, :drag(wanted))
     }
   })
-}
-
-// The tremor in a click mustn't pull a part onto the grid, or the board, from a position that was
-// typed.
-fn steadied(travel: Int, tremor: F64) -> Int {
-  if F64(travel.abs()) < tremor { 0 } else { travel }
-}
-
-fn snap(start: Int, travel: Int) -> Int {
-  if travel == 0 { start } else { (start + travel + grid / 2).round_down(grid) }
-}
-
-fn pulled_inside(design: Design, piece: Piece, center: Point) -> Point {
-  (x, y) = design.board.pull_inside(match piece {
-    :part(part) => Area { ..design.parts[part].area(design.poses[part]), center }
-    :screw(_) => Area { center, width: 300, height: 300 }
-  })
-
-  Point { x, y }
-}
-
-fn carry(edit design: Design, piece: Piece, center: Point) {
-  claim design.parts == old design.parts
-  claim every i, pose in design.poses {
-    pose == (old design).poses[i] or (piece == :part(i) and not design.parts[i].is_pinned)
-  }
-
-  match piece {
-    :part(part) => design.place(part, Pose { ..design.poses[part], x: center.x, y: center.y })
-    :screw(screw) => {
-      design.board.screws[screw].x = center.x
-      design.board.screws[screw].y = center.y
-    }
-  }
 }
 
 pub fn drop(pointer: Int) {
@@ -146,37 +99,23 @@ pub fn cancel_drag() {
   if @is_dragging { project.cancel_gesture() }
 }
 
-pub fn turn(quarters: Int) {
-  move_selected((design, part) => put(edit design, part, design.poses[part].center(), quarters))
-}
-
-pub fn flip() {
-  move_selected((design, part) => design.place(part, design.poses[part].flipped()))
-}
-
-pub fn set_center(center: Point) {
-  move_selected((design, part) => put(edit design, part, center, 0))
-}
-
-fn put(edit design: Design, part: Size, center: Point, quarters: Int) {
-  if @partners.is_empty() {
-    design.place(part, Pose { ..design.poses[part].turned(quarters), x: center.x, y: center.y })
-  } else if swing(edit design, part, center, quarters) is some(stranded) {
-    toasts.show("{design.parts[stranded].name}'s center would be off the board, so nothing moved.")
+// A part that's turned or flipped in the middle of a drag stays in the hand.
+pub fn move_selected(move: Move) {
+  part = movable_part() else return
+  if @is_dragging {
+    project.continue_gesture(design => move_part(edit design, part, @partners, move))
+    if edit @grip is some(held) { held.poses = project.design.poses }
+  } else {
+    project.change(design => move_part(edit design, part, @partners, move))
   }
 }
 
-// The board's edge may cut the step short, but never sends a part that's over it another way.
-pub fn nudge(across: Int, up: Int) {
-  move_selected((design, part) => {
-    from = design.poses[part].center()
-    to = Point { x: from.x + across * grid, y: from.y + up * grid }
-    if not @partners.is_empty() { return slide(edit design, part, to) }
-    inside = pulled_inside(design, :part(part), to)
-    x = inside.x.clamp(min(from.x, to.x), max(from.x, to.x))
-    y = inside.y.clamp(min(from.y, to.y), max(from.y, to.y))
-    carry(edit design, :part(part), Point { x, y })
-  })
+fn move_part(edit design: Design, part: Size, brought: [Size], move: Move) {
+  if brought.is_empty() {
+    move_alone(edit design, part, move)
+  } else if move_with_partners(edit design, part, move) is some(stranded) {
+    toasts.show("{design.parts[stranded].name}'s center would be off the board, so nothing moved.")
+  }
 }
 
 pub fn toggle_pinned() {
@@ -187,17 +126,6 @@ pub fn toggle_pinned() {
 // Tab can't get to the fields without selecting each part on the way.
 pub fn type_position() {
   if movable_part() is not none { Window.focus("selection-x") }
-}
-
-// A part that's turned or flipped in the middle of a drag stays in the hand.
-fn move_selected(move: fn(edit Design, Size)) {
-  part = movable_part() else return
-  if @is_dragging {
-    project.continue_gesture(design => move(edit design, part))
-    if edit @grip is some(held) { held.poses = project.design.poses }
-  } else {
-    project.change(design => move(edit design, part))
-  }
 }
 
 // The selected part, unless it's pinned, in which case the engineer is told so.

@@ -55,7 +55,7 @@ view Controls(part: Part, pose: Pose) {
       length={pose.x}
       limits={up_to(@board.width)}
       disabled={part.is_pinned}
-      on.enter={hand.set_center(Point { x: value, y: pose.y })}
+      on.enter={hand.move_selected(:put(Point { x: value, y: pose.y }))}
     />
     "Y"
     <LengthField
@@ -64,17 +64,17 @@ view Controls(part: Part, pose: Pose) {
       length={pose.y}
       limits={up_to(@board.height)}
       disabled={part.is_pinned}
-      on.enter={hand.set_center(Point { x: pose.x, y: value })}
+      on.enter={hand.move_selected(:put(Point { x: pose.x, y: value }))}
     />
   </span>
   <span class="set">
-    <Tool label="Turn left" disabled={part.is_pinned} on.click={hand.turn(1)}>
+    <Tool label="Turn left" disabled={part.is_pinned} on.click={hand.move_selected(:turn(1))}>
       <Icon name={icons.rotate_ccw}/>
     </Tool>
-    <Tool label="Turn right" disabled={part.is_pinned} on.click={hand.turn(-1)}>
+    <Tool label="Turn right" disabled={part.is_pinned} on.click={hand.move_selected(:turn(-1))}>
       <Icon name={icons.rotate_cw}/>
     </Tool>
-    <button class="ghost" disabled={part.is_pinned} on.click={hand.flip()}>
+    <button class="ghost" disabled={part.is_pinned} on.click={hand.move_selected(:flip)}>
       <Icon name={icons.layers}/>"Flip"
     </button>
     <button class="ghost" on.click={hand.toggle_pinned()}>
