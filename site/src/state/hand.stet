@@ -33,11 +33,7 @@ var grip: Grip? = none
 // The switch that has a part take its close partners along.
 pub var brings_partners = false
 
-// The group whose row in the list has the pointer or the focus.
-var lit_name: Text? = none
-
 pub live selected = if @selected_name is some(name) { project.design.find(name) } else { none }
-pub live lit_group = project.circuit.groups.find_where(group => group.name == @lit_name)
 pub live is_dragging = @grip is some(held) and held.gesture == project.gesture
 
 // The parts that go along with the selected one. A drag keeps those that it began with.
@@ -50,8 +46,6 @@ pub live partners: List<Size> = match @selected {
 pub fn toggle_partners() { @brings_partners = not @brings_partners }
 
 pub fn select(name: Text?) { @selected_name = name }
-
-pub fn light_group(name: Text?) { @lit_name = name }
 
 pub fn grab(piece: Piece, pointer: Int, pressed_at: Point) {
   if @is_dragging or not project.begin_gesture() { return }

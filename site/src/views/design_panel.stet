@@ -2,7 +2,7 @@
 import icons { Icon }
 import widgets/tabs
 import ../state/dialogs
-import ../state/hand
+import ../state/highlight
 import ./board_settings { BoardSettings }
 import ./group_list { GroupList }
 import ./pair_list { PairList }
@@ -20,7 +20,7 @@ pub view DesignPanel() {
 
   // A row that's taken away never hears the pointer leave it.
   fn show(chosen: Topic) {
-    hand.light_group(none)
+    highlight.light_group(none)
     @topic = chosen
   }
 

@@ -2,13 +2,13 @@ import icons { Icon }
 import ../rules/groups { regrouped }
 import ../rules/millimeters
 import ../state/dialogs
-import ../state/hand
+import ../state/highlight
 import ../state/project
 import ./colors { color_of }
 import ./controls { Tool }
 
 fn disconnect(name: Str) {
-  hand.light_group(none)
+  highlight.light_group(none)
   project.change(design => design.set_parts(regrouped(design.parts, name, name, [])))
 }
 
@@ -28,16 +28,16 @@ pub view GroupList() {
     <ul
       class="rows"
       tabindex="-1"
-      on.pointerleave={hand.light_group(none)}
-      on.focusout={hand.light_group(none)}
+      on.pointerleave={highlight.light_group(none)}
+      on.focusout={highlight.light_group(none)}
     >
       for i, group in @groups {
         threads = project.threads.filter(thread => thread.group == i)
         length = millimeters.rounded(threads.sum(thread => thread.length()))
         color = color_of(i, @groups.size)
         <li
-          on.pointerenter={hand.light_group(group.name)}
-          on.focusin={hand.light_group(group.name)}
+          on.pointerenter={highlight.light_group(group.name)}
+          on.focusin={highlight.light_group(group.name)}
         >
           <div class="item">
             <span

@@ -5,6 +5,7 @@ import ../rules/pose { Pose }
 import ../rules/wiring { Thread }
 import ../state/advisor
 import ../state/hand
+import ../state/highlight
 import ../state/motion
 import ../state/project
 import ./colors { color_of }
@@ -63,7 +64,7 @@ view Tie(start: Pose, finish: Pose, ...path) {
 
 view ThreadLine(thread: Thread) {
   live color = color_of(thread.group, project.circuit.groups.size)
-  live is_lit = if hand.lit_group is some(lit) {
+  live is_lit = if highlight.lit_group is some(lit) {
     lit == thread.group
   } else {
     hand.selected == thread.from.part or hand.selected == thread.to.part
@@ -72,7 +73,7 @@ view ThreadLine(thread: Thread) {
   <line
     class="thread layer-{thread.layer.name}"
     class.lit={@is_lit}
-    class.faint={not @is_lit and (hand.lit_group is not none or hand.selected is not none)}
+    class.faint={not @is_lit and (highlight.lit_group is not none or hand.selected is not none)}
     stroke="oklch({@color.lightness} 0.14 {@color.hue})"
     x1={thread.line.from.x}
     y1={thread.line.from.y}
