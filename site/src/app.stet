@@ -12,7 +12,7 @@ import ./views/export_dialog { ExportDialog }
 import ./views/group_dialog { GroupDialog }
 import ./views/help { Help }
 import ./views/list_dialog { ListDialog }
-import ./views/pair_list { PairDialog }
+import ./views/pair_dialog { PairDialog }
 import ./views/part_dialog { PartDialog }
 import ./views/replace_dialog { ReplaceDialog }
 import ./views/stage { Stage }

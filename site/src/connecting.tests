@@ -4,7 +4,7 @@ import ./page_helpers {
   choose_pin, figures, open_crossed, open_with, save_elsewhere, stored_design, threads,
 }
 import ./rules/fixtures { crossed_design }
-import ./rules/groups { regrouped }
+import ./rules/groups { without_group }
 import ./rules/part { Pin }
 
 with test_tabs
@@ -105,7 +105,7 @@ test "however a group was lit, and however its row is left, the threads go back 
     :changes_list => tab.press_in("Connections", "left")
     :group_goes => {
       var theirs = crossed_design()
-      theirs.set_parts(regrouped(theirs.parts, "B", "B", []))
+      theirs.set_parts(without_group(theirs.parts, "B"))
       save_elsewhere(tab, theirs)
     }
   }

@@ -7,7 +7,7 @@ import ./page_helpers {
 import ./rules/design { Design }
 import ./rules/examples
 import ./rules/fixtures { crossed_design }
-import ./rules/groups { regrouped }
+import ./rules/groups { without_group }
 import ./rules/ranking { keep_arrangement }
 
 with test_tabs
@@ -144,7 +144,7 @@ fn changed(take design: Design, change: Change) -> Design {
     :resizes => design.board.resize(5000, 5000)
     :removes => design.remove_part(1)
     :pins => design.parts[2].is_pinned = true
-    :disconnects => design.set_parts(regrouped(design.parts, "A", "A", []))
+    :disconnects => design.set_parts(without_group(design.parts, "A"))
     :releases => design.close_pairs = []
   }
 

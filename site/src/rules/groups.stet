@@ -140,3 +140,8 @@ pub fn regrouped(
 
   parts
 }
+
+// The group's pins are left unconnected.
+pub fn without_group(take parts: List<Part>, name: Str) -> List<Part> {
+  regrouped(parts, replaced: name, name: name, members: [])
+}

@@ -17,3 +17,7 @@ test "a group that's changed lets go of its old pins, and leaves other groups th
   parts = regrouped(crossed_design().parts, "A", "C", members)
   expect listing(parts) == ["B: J1.2 R1.1", "C: J1.1 R2.1"]
 }
+
+test "a group that's disconnected lets go of all its pins, and leaves the others alone" {
+  expect listing(without_group(crossed_design().parts, "B")) == ["A: J1.1 R1.2"]
+}

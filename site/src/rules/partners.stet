@@ -100,7 +100,7 @@ pub fn swing(edit design: Design, part: Size, to: Point, quarters: Int) -> Size?
 
   party = party_of(design, part)
   for member in party {
-    center = landing(design.poses[member], design.poses[part], to, quarters)
+    center = center_after_swing(design.poses[member], design.poses[part], to, quarters)
     if not design.board.holds(Area { center, width: 0, height: 0 }) { return member }
   }
 
@@ -114,7 +114,7 @@ fn move_as_one(edit design: Design, part: Size, party: [Size], to: Point, quarte
   claim spares_the_rest(was, design, part) and keeps_partners(was, design, party)
   claim every i, pose in design.poses {
     if party.has(i) {
-      has_landed(was.poses[i], pose, was.poses[part], to, quarters)
+      is_swung(was.poses[i], pose, was.poses[part], to, quarters)
     } else {
       pose == was.poses[i]
     }
@@ -125,20 +125,20 @@ fn move_as_one(edit design: Design, part: Size, party: [Size], to: Point, quarte
     invariant identical(design, Design { ..was, poses: design.poses })
     invariant every i, pose in design.poses {
       if party[..at].has(i) {
-        has_landed(before[i], pose, before[part], to, quarters)
+        is_swung(before[i], pose, before[part], to, quarters)
       } else {
         pose == before[i]
       }
     }
 
-    Point { x, y } = landing(before[member], before[part], to, quarters)
+    Point { x, y } = center_after_swing(before[member], before[part], to, quarters)
     design.place(member, Pose { ..before[member].turned(quarters), x, y })
   }
 
   prove every one in party {
     every other in party { is_seen_alike(was, design, one, other) }
   } by {
-    landings_agree(
+    swings_agree(
       before[one],
       design.poses[one],
       before[other],
@@ -151,7 +151,7 @@ fn move_as_one(edit design: Design, part: Size, party: [Size], to: Point, quarte
 }
 
 // Where a part's center goes when the pivot is turned, and put at `to`.
-fn landing(pose: Pose, pivot: Pose, to: Point, quarters: Int) -> Point {
+fn center_after_swing(pose: Pose, pivot: Pose, to: Point, quarters: Int) -> Point {
   claim (result.x, result.y) == swung(pose, pivot, to, quarters)
 
   offset = pose.offset_from(pivot, quarters)
@@ -205,7 +205,7 @@ spec fn is_on(board: Board, center: (Int, Int)) -> Bool {
   0 <= center.0 <= board.width and 0 <= center.1 <= board.height
 }
 
-// The claims' own `landing`, so that a slip in that can't change them too.
+// The claims' own `center_after_swing`, so that a slip in that can't change them too.
 spec fn swung(pose: Pose, pivot: Pose, to: Point, quarters: Int) -> (Int, Int) {
   (across, up) = (pose.x - pivot.x, pose.y - pivot.y)
   match quarters.floor_mod(4) {
@@ -247,13 +247,13 @@ spec fn shifted(outline: Outline, travel: Point) -> Outline {
   }
 }
 
-spec fn has_landed(was: Pose, now: Pose, pivot: Pose, to: Point, quarters: Int) -> Bool {
+spec fn is_swung(was: Pose, now: Pose, pivot: Pose, to: Point, quarters: Int) -> Bool {
   (now.x, now.y) == swung(was, pivot, to, quarters)
     and Int(now.turn) == (Int(was.turn) + quarters).floor_mod(4)
     and now.side == was.side
 }
 
-proof fn landings_agree(
+proof fn swings_agree(
   one: Pose,
   one_now: Pose,
   other: Pose,
@@ -262,7 +262,7 @@ proof fn landings_agree(
   to: Point,
   quarters: Int,
 ) {
-  require has_landed(one, one_now, pivot, to, quarters)
-  require has_landed(other, other_now, pivot, to, quarters)
+  require is_swung(one, one_now, pivot, to, quarters)
+  require is_swung(other, other_now, pivot, to, quarters)
   claim seen_from(one_now, other_now) == seen_from(one, other)
 }

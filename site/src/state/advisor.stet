@@ -76,7 +76,7 @@ pub fn accept(suggestion: Suggestion) {
 
 // Takes each part's best suggestion in turn, until none has any. It's one gesture, so Undo takes it
 // all back, and anything else that the engineer does stops it.
-pub action tidy() {
+pub action untangle() {
   restart if running
 
   if not project.begin_gesture() { return }

@@ -14,10 +14,12 @@ pub view Suggestions() {
       <h2>"Suggestions"</h2>
       <button
         class="primary"
-        disabled={advisor.suggestions.is_empty() and not advisor.tidy.running}
-        on.click={if advisor.tidy.running { project.finish_gesture() } else { advisor.tidy() }}
+        disabled={advisor.suggestions.is_empty() and not advisor.untangle.running}
+        on.click={
+          if advisor.untangle.running { project.finish_gesture() } else { advisor.untangle() }
+        }
       >
-        if advisor.tidy.running {
+        if advisor.untangle.running {
           <Icon name={icons.square}/>"Stop"
         } else {
           <Icon name={icons.wand_sparkles}/>"Untangle"
@@ -90,7 +92,7 @@ fn headline(summary: Summary, parts: [Part]) -> Text {
 
     // When a cluster turns, each of its parts goes a different distance.
     :move_cluster(members, way, turns) => {
-      names = listed(members.map(part => parts[part].name))
+      names = cluster_name(members.map(part => parts[part].name))
       "Move {names} {if turns { "together, and turn" } else { travel(way) }}"
     }
   }
@@ -98,13 +100,13 @@ fn headline(summary: Summary, parts: [Part]) -> Text {
 
 fn travel(way: Segment) -> Text { "{millimeters.rounded(distance(way.from, way.to))} mm" }
 
-fn listed(names: [Text]) -> Text {
+fn cluster_name(names: [Text]) -> Text {
   others = names.size - 1
   if others > 2 { return "{names[0]} and {others} others" }
   "{names[..others].join(", ")} and {names[others]}"
 }
 
-test listed {
+test cluster_name {
   ["U1", "C1"]             => "U1 and C1"
   ["U1", "C1", "Y1"]       => "U1, C1 and Y1"
   ["U1", "C1", "Y1", "R1"] => "U1 and 3 others"

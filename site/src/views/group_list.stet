@@ -1,5 +1,5 @@
 import icons { Icon }
-import ../rules/groups { regrouped }
+import ../rules/groups { without_group }
 import ../rules/millimeters
 import ../state/dialogs
 import ../state/highlight
@@ -9,7 +9,7 @@ import ./controls { Tool }
 
 fn disconnect(name: Str) {
   highlight.light_group(none)
-  project.change(design => design.set_parts(regrouped(design.parts, name, name, [])))
+  project.change(design => design.set_parts(without_group(design.parts, name)))
 }
 
 pub view GroupList() {

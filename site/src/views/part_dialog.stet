@@ -115,18 +115,18 @@ view RewiringWarning(rewiring: Rewiring) {
 
   if not moved.is_empty() {
     <p class="alert warning" role="status">
-      "This moves {listed(moved.sorted())} to {if moved.size == 1 { "another pad" } else { "other pads" }}."
+      "This moves {each_once(moved.sorted())} to {if moved.size == 1 { "another pad" } else { "other pads" }}."
     </p>
   }
 
   if not lost.is_empty() {
     <p class="alert warning" role="status">
-      "This disconnects {if lost.size == 1 { "a pin" } else { "pins" }} from {listed(lost)}."
+      "This disconnects {if lost.size == 1 { "a pin" } else { "pins" }} from {each_once(lost)}."
     </p>
   }
 }
 
-fn listed(groups: [Text]) -> Text { Set.of(groups).map(group => group).join(", ") }
+fn each_once(groups: [Text]) -> Text { Set.of(groups).map(group => group).join(", ") }
 
 view Sketch(part: Part) {
   <svg
