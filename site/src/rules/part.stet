@@ -51,6 +51,11 @@ pub fn Part.area(self, pose: Pose) -> Area {
 // A pin's copper, measured from the center of an upright part.
 pub data Pad { center: Point, width: Int, height: Int }
 
+const deepest_pad = 130
+
+// How far a pad reaches in from the edge of a part that's this size across.
+pub fn pad_depth(across: PartSize) -> Int { min(across / 4, deepest_pad) }
+
 type Edge = left | bottom | right | top
 
 fn PinLayout.edge(self, index: Int) -> Edge {
@@ -69,10 +74,10 @@ pub fn Part.pad(self, pin: Size) -> Pad {
   per_edge = @pins.size.ceil_div(@layout.edge_count)
   edge = @layout.edge(pin / per_edge)
   (span, reach) = if edge is :left | :right { (@height, @width) } else { (@width, @height) }
-  depth = min(reach / 4, 130)
+  depth = pad_depth(reach)
 
   // With pins on every edge, the corners are left free.
-  room = if @layout == :four_edges { span - 2 * min(span / 4, 130) } else { span }
+  room = if @layout == :four_edges { span - 2 * pad_depth(span) } else { span }
   along = room * (2 * (pin % per_edge) + 1 - per_edge) / (2 * per_edge)
   breadth = min(room * 2 / (3 * per_edge), 150)
   out = (reach - depth) / 2

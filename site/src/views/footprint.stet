@@ -1,6 +1,6 @@
 // How a part looks. Everything here is drawn in the rules' own units, with y pointing up.
 import ../rules/geometry { Point }
-import ../rules/part { Part }
+import ../rules/part { Part, pad_depth }
 import ../rules/pin_names { pin_label }
 import ../rules/pose { Pose }
 
@@ -36,12 +36,13 @@ pub view Footprint(part: Part, pose: Pose) {
   </g>
 }
 
+// It lies between the pads.
 view Marking(part: Part) {
-  live width = part.width - 2 * min(part.width / 4, 130)
+  live width = part.width - 2 * pad_depth(part.width)
   live height = if part.layout == :two_edges {
     part.height * 7 / 8
   } else {
-    part.height - 2 * min(part.height / 4, 130)
+    part.height - 2 * pad_depth(part.height)
   }
 
   match part.kind {
