@@ -52,18 +52,6 @@ spec fn is_safe_change(design: Design, poses: [Pose]) -> Bool {
     and every pair in design.close_pairs { is_respected(design, poses, pair) }
 }
 
-spec fn has_no_overlaps(design: Design) -> Bool {
-  every a in 0..design.poses.size {
-    every b in 0..a {
-      design.poses[a].side != design.poses[b].side
-        or are_apart(
-          outline_of(design.parts[a], design.poses[a]),
-          outline_of(design.parts[b], design.poses[b]),
-        )
-    }
-  }
-}
-
 pub fn Suggestion.checked(design: Design, proposal: Proposal, gain: Gain) -> Suggestion? {
   claim if result is some(suggestion) { is_safe_change(design, suggestion.poses) }
   claim if result is some(suggestion) {
@@ -97,9 +85,7 @@ pub fn Suggestion.apply(self, edit design: Design) {
     if design.parts[part].is_pinned { design.poses[part] == (old design).poses[part] }
   }
 
-  claim if has_no_overlaps(old design) { has_no_overlaps(design) }
-
-  // Checks never has anything new to report, such as a close pair that's too far apart.
+  // Checks never has anything new to report, such as an overlap or a pair that's too far apart.
   claim every problem: Problem {
     if has_problem(design, design.poses, problem) {
       has_problem(old design, old design.poses, problem)
