@@ -37,9 +37,9 @@ dialog [role="option"] { white-space: normal; }
 .app .good { color: var(--good); }
 .app .bad { color: var(--bad); }
 
-/* A dialog is centered, with its buttons last, so they're never in the top of the window.
-   The list sets its own max-height inline. */
-:root:has(:modal) .toasts { --toasts-inset: 1rem 1rem auto auto; max-height: 40dvh !important; overflow-y: auto; }
+/* The list of notices moves into a dialog while that's open. A dialog is centered, with its buttons
+   last, so they're never in the top of the window. The list sets its own max-height inline. */
+.app :modal .toasts { --toasts-inset: 1rem 1rem auto auto; max-height: 40dvh !important; overflow-y: auto; }
 
 @media (width < 62rem) {
   .app { height: auto; }
