@@ -12,7 +12,7 @@ part proofs/landing
 // The finest grid that's tried. The claims have their own copy, in `promised_spacing`.
 const fine_spacing = 50
 
-// The coarse grid has at most this many steps along the board's longer side.
+// The coarse grid has about this many steps along the board's longer side.
 const coarse_steps = 60
 
 // The spots that one try looks at. The coarse grid is quick, and nearly always has a free one.
